@@ -1,0 +1,21 @@
+test "the resting knife gives Mo the left of the road, and what's right under it" {
+  cut = Tool.knife.resting_cut()
+  expect cut.owner(Point { x: 4399, y: 0 }) == :mo
+  expect cut.owner(Point { x: 4400, y: 6600 }) == :mo
+  expect cut.owner(Point { x: 4401, y: 3300 }) == :bert
+}
+
+test "a slanted line goes on past its pivot in both directions" {
+  cut = Cut.line(Line { pivot: Point { x: 100, y: 200 }, dx: 2, dy: 1 })
+  expect cut.owner(Point { x: 8100, y: 4201 }) == :mo
+  expect cut.owner(Point { x: 8100, y: 4199 }) == :bert
+  expect cut.owner(Point { x: 0, y: 151 }) == :mo
+  expect cut.owner(Point { x: 0, y: 149 }) == :bert
+}
+
+test "a ring gives Mo its inside and its rim" {
+  cut = Cut.ring(Ring { center: Point { x: 1000, y: 2000 }, radius: 500 })
+  expect cut.owner(Point { x: 1000, y: 2000 }) == :mo
+  expect cut.owner(Point { x: 1300, y: 1600 }) == :mo
+  expect cut.owner(Point { x: 1301, y: 1600 }) == :bert
+}

@@ -1,0 +1,78 @@
+// Weighing the two sides of a cut, and scoring it.
+import ./cut { Cut, Point }
+
+// A cut wins if it leaves each worker at least this much of every food.
+pub const least_fair_percent = 46
+pub const winning_score = 2 * least_fair_percent
+
+pub table Food | label: Str {
+  bread        | "Bread"
+  cheese       | "Cheese"
+  pickle       | "Pickle"
+}
+
+pub type Score = Int where 0 <= it <= 100
+
+// All of one food. Every crumb weighs the same.
+pub data Portion { food: Food, crumbs: List<Point> }
+
+// How many crumbs of one food each worker gets.
+pub data Split { key food: Food, mo: Size, bert: Size }
+
+pub fn Portion.split(self, cut: Cut) -> Split {
+  claim result.food == @food
+  claim result.mo == @crumbs.count(crumb => cut.owner(crumb) == :mo)
+  claim result.bert == @crumbs.count(crumb => cut.owner(crumb) == :bert)
+
+  // No crumb is lost, and none is handed out twice.
+  claim result.mo + result.bert == @crumbs.size
+
+  var mo: Size = 0, bert: Size = 0
+  for crumb in @crumbs {
+    match cut.owner(crumb) {
+      :mo => mo += 1
+      :bert => bert += 1
+    }
+  }
+
+  Split { food: @food, mo, bert }
+}
+
+pub fn weigh(portions: [Portion], cut: Cut) -> List<Split> {
+  claim result.size == portions.size
+  claim every i in 0..portions.size {
+    result[i].food == portions[i].food and result[i].mo + result[i].bert == portions[i].crumbs.size
+  }
+
+  portions.map(portion => portion.split(cut))
+}
+
+// The smaller share as a percentage of a true half. It's rounded down, so that a near miss never
+// reads as a win.
+pub fn Split.score(self) -> Score {
+  claim (result == 100) == (@mo == @bert)
+  claim (result >= winning_score) == (100 * min(@mo, @bert) >= 46 * (@mo + @bert))
+
+  if @mo == @bert { return 100 }
+  200 * Int(min(@mo, @bert)) / (Int(@mo) + @bert)
+}
+
+// A cut is scored by its least fairly divided food.
+pub fn score(portions: [Portion], cut: Cut) -> Score {
+  claim every portion in portions { result <= portion.split(cut).score() }
+  claim portions.is_empty() or any portion in portions { result == portion.split(cut).score() }
+  claim (result >= winning_score) == leaves_nobody_short(portions, cut)
+
+  var lowest: Score = 100
+  for portion in portions { lowest = min(lowest, portion.split(cut).score()) }
+
+  lowest
+}
+
+// What the workers care about, said without the scales or the score.
+pub spec fn leaves_nobody_short(portions: [Portion], cut: Cut) -> Bool {
+  every portion in portions {
+    100 * portion.crumbs.count(crumb => cut.owner(crumb) == :mo) >= 46 * portion.crumbs.size
+      and 100 * portion.crumbs.count(crumb => cut.owner(crumb) == :bert) >= 46 * portion.crumbs.size
+  }
+}
