@@ -1,0 +1,66 @@
+// The player's tries at one lunch.
+import ./cut { Cut, Tool }
+import ./lunch { Lunch }
+import ./scales { Score, Split, leaves_nobody_short, weigh, winning_score }
+
+pub const most_stars = 3
+
+pub type Stars = Int where 0 <= it <= most_stars
+
+pub data Attempt { cut: Cut, splits: List<Split>, score: Score }
+
+// The food that the score came from.
+pub fn Attempt.least_fair(self) -> Split? { @splits.min_by(split => split.score()) }
+
+// Three foods are much harder to judge than two.
+pub table cuts_allowed(tool: Tool) -> Size {
+  :knife  => 3
+  :cutter => 5
+}
+
+pub type Round { pub readonly lunch: Lunch, pub readonly attempts: List<Attempt> }
+  claim @attempts.size <= cuts_allowed(@lunch.answer.tool())
+  // What's kept for the page to show is the true weighing of each cut.
+  claim every attempt in @attempts {
+    attempt.score == scales.score(@lunch.portions, attempt.cut)
+      and attempt.splits == weigh(@lunch.portions, attempt.cut)
+  }
+  // Nothing comes after a winning cut, so a win can't be lost.
+  claim every i in 1..@attempts.size { @attempts[i - 1].score < winning_score }
+
+pub fn Round.new(take lunch: Lunch) -> Round { Round { lunch, attempts: [] } }
+
+pub fn Round.tool(self) -> Tool { @lunch.answer.tool() }
+pub fn Round.cuts_left(self) -> Int { cuts_allowed(@tool()) - @attempts.size }
+pub fn Round.is_over(self) -> Bool { @is_won() or @cuts_left() == 0 }
+
+pub fn Round.is_won(self) -> Bool {
+  claim result == any attempt in @attempts { leaves_nobody_short(@lunch.portions, attempt.cut) }
+
+  @attempts.last() is some(last) and last.score >= winning_score
+}
+
+// Weighs the cut and keeps it. It's refused if the round is over, or if it's from the wrong tool.
+pub fn Round.make_cut(edit self, cut: Cut) -> Bool {
+  claim result == (not old @is_over() and cut.tool() == old @tool())
+  claim if result {
+    @attempts.size == old @attempts.size + 1 and @attempts.last()?.cut == cut
+  } else {
+    identical(self, old self)
+  }
+
+  claim identical(@lunch, old @lunch)
+
+  if @is_over() or cut.tool() != @tool() { return false }
+  splits = weigh(@lunch.portions, cut)
+  @attempts.push(Attempt { cut, splits, score: scales.score(@lunch.portions, cut) })
+  true
+}
+
+// A win earns three stars at the first cut, one at the very last, and two in between.
+pub fn Round.stars(self) -> Stars {
+  claim (result > 0) == @is_won()
+
+  if not @is_won() { return 0 }
+  if @attempts.size == 1 { 3 } else if @cuts_left() > 0 { 2 } else { 1 }
+}

@@ -1,0 +1,45 @@
+import ./cut { Across, Line, Point }
+import ./scales { Portion }
+
+fn upright(x: Across) -> Cut { :line(Line { pivot: Point { x, y: 0 }, dx: 0, dy: 1 }) }
+
+const portions: List<Portion> = [
+  Portion { food: :bread, crumbs: [Point { x: 100, y: 0 }, Point { x: 500, y: 0 }] },
+  Portion { food: :cheese, crumbs: [Point { x: 300, y: 0 }, Point { x: 700, y: 0 }] },
+]
+
+const fair = upright(400)
+const fair_to_bread = upright(200)
+
+fn played(cuts: [Cut]) -> Round {
+  var round = Round(Lunch.checked(portions, fair) else panic("the fair cut was refused"))
+  for cut in cuts { _ = round.make_cut(cut) }
+
+  round
+}
+
+test "a lunch isn't served if its answer only halves one food" {
+  expect Lunch.checked(portions, fair_to_bread) is none
+}
+
+test "a miss names the food that was least fairly divided" {
+  round = played([fair_to_bread])
+  expect round.attempts[0].least_fair() == Split { food: :cheese, mo: 0, bert: 2 }
+  expect round.cuts_left() == 2 and not round.is_over()
+}
+
+test "an earlier win earns more stars" {
+  expect played([fair]).stars() == 3
+  expect played([fair_to_bread, fair]).stars() == 2
+  expect played([fair_to_bread, fair_to_bread, fair]).stars() == 1
+}
+
+test "a fourth cut comes too late" {
+  round = played([fair_to_bread, fair_to_bread, fair_to_bread, fair])
+  expect round.is_over() and round.stars() == 0
+}
+
+test "a cut after a win, or from the wrong tool, is refused" {
+  expect played([fair, fair_to_bread]).attempts.size == 1
+  expect played([Tool.cutter.resting_cut()]).attempts.is_empty()
+}
