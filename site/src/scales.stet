@@ -47,6 +47,9 @@ pub fn weigh(portions: [Portion], cut: Cut) -> List<Split> {
   portions.map(portion => portion.split(cut))
 }
 
+// Mo's part of the food, from 0 to 1.
+pub fn Split.fraction(self) -> F64 { F64(@mo) / (F64(@mo) + F64(@bert)) }
+
 // The smaller share as a percentage of a true half. It's rounded down, so that a near miss never
 // reads as a win.
 pub fn Split.score(self) -> Score {

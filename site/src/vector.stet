@@ -46,3 +46,15 @@ pub fn ring_around(center: Vector, radius: F64) -> Ring {
 
 pub fn angle_of(line: Line) -> F64 { F64(line.dy).atan2(F64(line.dx)) }
 pub fn radius_of(ring: Ring) -> F64 { F64(ring.radius) / units_per_millimeter }
+
+pub fn mean(spots: [Vector]) -> Vector {
+  Vector { x: spots.sum(spot => spot.x), y: spots.sum(spot => spot.y) } / F64(spots.size)
+}
+
+// A length that half of these are below, and half above.
+pub fn median(take lengths: List<F64>) -> F64 {
+  require not lengths.is_empty()
+
+  lengths.sort()
+  (lengths[(lengths.size - 1) / 2] + lengths[lengths.size / 2]) / 2.0
+}

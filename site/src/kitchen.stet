@@ -1,0 +1,48 @@
+// Makes lunches, and throws them away until one passes its check and is a good puzzle.
+import random
+import ./cut { Cut }
+import ./line_search
+import ./lunch { Lunch }
+import ./menu { Dish }
+import ./ring_search
+import ./scales { Portion, leaves_nobody_short, score }
+import ./spill
+
+// The page's answer is well inside the margin, which leaves the player some room around it.
+const least_answer_score = 98
+const most_opening_score = 70
+const shortest_sweep = 30
+
+// The sweep is what the page plays once the player has finished.
+pub type Serving { pub readonly lunch: Lunch, pub readonly sweep: List<Cut> }
+  claim @sweep.last() == @lunch.answer
+
+// The same dish and seed always give the same lunch.
+pub fn serve(dish: Dish, seed: Int) -> Serving {
+  claim leaves_nobody_short(result.lunch.portions, result.lunch.answer)
+  claim result.lunch.answer.tool() == dish.tool()
+
+  var rng = random.stream(seed, dish.number())
+  loop {
+    portions = spill.flatten(dish, edit rng)
+    if score(portions, dish.tool().resting_cut()) > most_opening_score { continue }
+    sweep = search(portions)
+    answer = sweep.last() else continue
+    if answer.tool() != dish.tool() or not is_worth_watching(portions, sweep) { continue }
+    if Lunch.checked(portions, answer) is some(lunch) { return Serving { lunch, sweep } }
+  }
+}
+
+fn search(portions: [Portion]) -> List<Cut> {
+  match portions {
+    [bread, cheese] => line_search.sweep(bread, cheese)
+    [bread, cheese, pickle] => ring_search.sweep(bread, cheese, pickle)
+    else => panic("a lunch has two foods or three")
+  }
+}
+
+fn is_worth_watching(portions: [Portion], sweep: [Cut]) -> Bool {
+  sweep.size >= shortest_sweep
+    and score(portions, sweep[0]) <= most_opening_score
+    and score(portions, sweep[sweep.size - 1]) >= least_answer_score
+}

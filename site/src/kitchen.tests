@@ -1,0 +1,24 @@
+import ./helpers { counted_for_mo }
+
+fn percent_off_half(portion: Portion, cut: Cut) -> F64 {
+  (100.0 * F64(counted_for_mo(portion, cut)) / F64(portion.crumbs.size) - 50.0).abs()
+}
+
+test "every dish is served with a sweep that keeps the bread halved and ends at a fair cut" {
+  set_time_limit(120s)
+  serving = serve(each(Dish.all), each(0..12))
+  portions = serving.lunch.portions
+  for portion in portions {
+    expect percent_off_half(portion, serving.lunch.answer) <= 1.0
+  }
+
+  for cut in serving.sweep {
+    expect percent_off_half(portions[0], cut) < 0.4
+    if portions.size == 3 { expect percent_off_half(portions[1], cut) <= 2.0 }
+  }
+}
+
+test "a seed stands for one lunch" {
+  expect serve(:sandwich, 7) == serve(:sandwich, 7)
+  expect serve(:sandwich, 7).lunch.portions != serve(:sandwich, 8).lunch.portions
+}
