@@ -63,7 +63,12 @@ canvas {
   aspect-ratio: 4 / 3;
   border-radius: 12px;
   background: #2c2f35;
+  cursor: move;
+  touch-action: none;
+  user-select: none;
 }
+
+canvas.over-handle { cursor: grab }
 
 /* The menu. A square lunch is for the knife, and a round one is for the cutter. */
 
@@ -96,3 +101,7 @@ nav { display: flex; gap: 6px }
 }
 
 .panel h2 { font-family: var(--font-heading); font-size: 1.6rem; font-weight: 700 }
+.panel hgroup p { margin: 0; font-size: 0.75rem; letter-spacing: 0.1em; text-transform: uppercase }
+
+.slider { display: grid; grid-template-columns: auto 1fr 4em; align-items: center; gap: 10px }
+.slider span { text-align: end; font-variant-numeric: tabular-nums; white-space: nowrap }

@@ -1,6 +1,7 @@
 // The page's layout.
 import ./game
 import ./menu { Dish }
+import ./panel { Panel }
 import ./stage { Stage }
 
 view Page() {
@@ -11,7 +12,7 @@ view Page() {
     </header>
     <main>
       <section class="road"><Stage/></section>
-      <section class="panel"><h2>{game.order.dish.title}</h2></section>
+      <Panel/>
     </main>
   </div>
 }

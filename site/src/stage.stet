@@ -1,29 +1,60 @@
-// The canvas.
+// The canvas, and the pointer on it.
 import browser
-import ./game { Order }
-import ./paint/asphalt
-import ./paint/crumbs
-import ./paint/pen { fit }
+import ./aim
+import ./game
+import ./paint/scene { Easel, Scene }
+import ./vector { Vector, road }
 
+const most_pixels = 2640
+const handle_reach = 30.0
+
+// On a canvas that's narrower than this, the handles stop shrinking with the road.
+const roomy_width = 660.0
+
+live scene = Scene.aiming(game.cut)
+
+fn zoom_at(width: F64) -> F64 { max(1.0, roomy_width / max(width, 100.0)) }
+
+fn pixels_across(canvas: HTMLCanvasElement) -> Int {
+  (F64(canvas.client_width) * window.device_pixel_ratio).to_int_clamped(4, most_pixels)
+}
+
+// The road and the food are painted once for each lunch and size, and a frame only if it differs.
 fn animate(canvas: HTMLCanvasElement) {
-  var painted: (Order, Int)? = none
   loop {
-    pixels = (F64(canvas.client_width) * window.device_pixel_ratio).to_int_clamped(4, 2640)
-    if painted != (game.order, pixels) {
-      pen = fit(canvas, pixels)
-      asphalt.paint(pen)
-      crumbs.paint(pen, game.round.lunch.portions)
-      painted = (game.order, pixels)
+    (order, pixels) = (game.order, pixels_across(canvas))
+    easel = Easel(canvas, pixels, zoom_at(F64(canvas.client_width)), game.round.lunch.portions)
+    var painted: Scene? = none
+    while order == game.order and pixels == pixels_across(canvas) {
+      if painted != @scene { easel.paint(@scene) }
+      painted = @scene
+      _ = await Window.next_frame()
     }
-
-    _ = await Window.next_frame()
   }
 }
 
+fn spot_of(event: PointerEvent) -> Vector {
+  Vector { x: event.x, y: event.y } * (road.x / event.width)
+}
+
+fn grip_at(event: PointerEvent) -> aim.Grip {
+  aim.grab(game.cut, spot_of(event), handle_reach * zoom_at(event.width))
+}
+
 pub view Stage() {
+  var is_over_handle = false
+
   <canvas
     role="img"
     aria-label="{game.order.dish.title}, flattened on the road"
+    class.over-handle={@is_over_handle}
     on.mount={await animate(element)}
+    on.pointerdown={if event.button == 0 { game.take_hold(event.id, grip_at(event)) }}
+    on.pointermove={
+      game.drag(event.id, spot_of(event))
+      @is_over_handle = grip_at(event) is not :slide(_)
+    }
+    on.pointerup={game.let_go(event.id)}
+    on.pointercancel={game.let_go(event.id)}
   ></canvas>
 }

@@ -1,0 +1,58 @@
+import test_tabs { BrowserTab, css, open_tab, wait }
+import ./helpers { canvas, color_on_road, drag_on_road, point_on_road }
+
+with test_tabs
+
+// Mo's side is tinted blue, and Bert's is tinted pink.
+fn is_tinted_for_mo(tab: BrowserTab, x: F64, y: F64) -> Bool {
+  color = color_on_road(tab, x, y)
+  color.b > color.r
+}
+
+fn is_blade(tab: BrowserTab, x: F64, y: F64) -> Bool { color_on_road(tab, x, y).b > 245 }
+
+test "the knife is drawn where it's dragged and turned, between the workers' colors" {
+  tab = open_tab("/")
+  drag_on_road(tab, (100.0, 100.0), (60.0, 100.0))
+  expect is_blade(tab, 400.0, 8.0) and not is_blade(tab, 440.0, 8.0)
+  expect is_tinted_for_mo(tab, 390.0, 8.0) and not is_tinted_for_mo(tab, 410.0, 8.0)
+
+  drag_on_road(tab, (400.0, 530.0), (800.0, 330.0))
+  expect tab.texts(css(".slider span")) == ["0°"]
+  expect is_blade(tab, 870.0, 330.0)
+  expect is_tinted_for_mo(tab, 600.0, 652.0) and not is_tinted_for_mo(tab, 390.0, 8.0)
+}
+
+test "the cutter is drawn at the size that its rim or its slider gives it" {
+  tab = open_tab("/")
+  tab.click("Lunch 5: Cheese and pickle")
+  drag_on_road(tab, (590.0, 330.0), (640.0, 330.0))
+  expect tab.texts(css(".slider span")) == ["200 mm"]
+  expect is_blade(tab, 240.0, 330.0)
+
+  tab.type("Radius", "340")
+  expect is_blade(tab, 100.0, 330.0) and not is_blade(tab, 240.0, 330.0)
+  expect is_tinted_for_mo(tab, 420.0, 652.0) and not is_tinted_for_mo(tab, 200.0, 652.0)
+}
+
+test "the knife stays put once it's been let go" {
+  tab = open_tab("/")
+  drag_on_road(tab, (100.0, 100.0), (60.0, 100.0))
+  point_on_road(tab, 700.0, 100.0)
+  expect is_blade(tab, 400.0, 8.0)
+}
+
+test "only the latest finger moves the knife, and an interrupted touch lets go" {
+  tab = open_tab("/")
+  scale = tab.bounding_box(canvas).width / 880.0
+  tab.finger_down(canvas, 100.0, 100.0)
+  tab.finger_down(canvas, 600.0, 100.0, finger: 2)
+  tab.finger_move(canvas, 300.0, 100.0)
+  expect is_blade(tab, 440.0, 8.0)
+
+  tab.finger_up()
+  tab.finger_move(canvas, 600.0 + 60.0 * scale, 100.0, finger: 2)
+  tab.cancel_touch()
+  point_on_road(tab, 100.0, 100.0)
+  expect is_blade(tab, 500.0, 8.0)
+}
