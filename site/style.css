@@ -100,6 +100,7 @@ nav { display: flex; gap: 6px }
   background: var(--slab);
 }
 
+.panel header { display: flex; justify-content: space-between; align-items: start }
 .panel h2 { font-family: var(--font-heading); font-size: 1.6rem; font-weight: 700 }
 .panel hgroup p { margin: 0; font-size: 0.75rem; letter-spacing: 0.1em; text-transform: uppercase }
 

@@ -1,4 +1,6 @@
 // The page's layout.
+import widgets/toasts
+import widgets/tooltips
 import ./game
 import ./menu { Dish }
 import ./panel { Panel }
@@ -14,6 +16,8 @@ view Page() {
       <section class="road"><Stage/></section>
       <Panel/>
     </main>
+    <toasts.ToastList/>
+    <tooltips.Tooltips/>
   </div>
 }
 

@@ -1,24 +1,29 @@
 // The lunch that's on the road, and what's happening to it.
+import router
 import ./aim { Grip }
 import ./kitchen
 import ./menu { Dish }
+import ./order { Order, seed_count }
 import ./round { Round }
 import ./vector { Vector }
-
-// These two are all that it takes to make the same lunch again.
-pub data Order { dish: Dish, seed: Int }
 
 // The pointer that pressed last has the tool.
 type Hold { pointer: Int, grip: Grip }
 
-pub var order = fresh_order(:toast)
+pub var order = linked_order() else fresh_order(:toast)
 pub var round = Round(kitchen.serve(@order.dish, @order.seed).lunch)
 pub var cut = @round.tool().resting_cut()
 var hold: Hold? = none
 
-fn fresh_order(dish: Dish) -> Order { Order { dish, seed: Random.below(1_000_000) } }
+fn fresh_order(dish: Dish) -> Order { Order { dish, seed: Random.below(seed_count) } }
+
+fn linked_order() -> Order? {
+  Order.read(try router.query("lunch"), try router.query("seed"))
+}
 
 pub fn serve(dish: Dish) {
+  // Once the player moves on from a linked lunch, a reload shouldn't bring it back.
+  if linked_order() is not none { router.replace("/") }
   @order = fresh_order(dish)
   @round = Round(kitchen.serve(@order.dish, @order.seed).lunch)
   @cut = dish.tool().resting_cut()

@@ -1,15 +1,39 @@
 // The panel beside the road.
+import browser
+import icons { Icon }
+import widgets/toasts
 import ./aim
 import ./cut { largest_radius, smallest_radius }
 import ./game
 import ./menu
 
+action copy_link() {
+  skip if running
+
+  link = "{window.location.origin}/{game.order.query()}"
+  if await Clipboard.write(link) {
+    toasts.show("Copied. The link serves this very lunch.", kind: :success)
+  } else {
+    toasts.show("This browser wouldn't copy it. The link is {link}", kind: :error, duration: 0s)
+  }
+}
+
 pub view Panel() {
   <section class="panel">
-    <hgroup>
-      <p>"Lunch {game.order.dish.number()} of {menu.Dish.all.size}"</p>
-      <h2>{game.order.dish.title}</h2>
-    </hgroup>
+    <header>
+      <hgroup>
+        <p>"Lunch {game.order.dish.number()} of {menu.Dish.all.size}"</p>
+        <h2>{game.order.dish.title}</h2>
+      </hgroup>
+      <button
+        class="ghost icon"
+        aria-label="Copy a link to this lunch"
+        data-tip="Copy a link to this lunch"
+        on.click={copy_link()}
+      >
+        <Icon name={icons.link}/>
+      </button>
+    </header>
     <Slider/>
   </section>
 }
