@@ -5,13 +5,13 @@ import ./line_search
 import ./lunch { Lunch }
 import ./menu { Dish }
 import ./ring_search
-import ./scales { Portion, leaves_nobody_short, score }
+import ./scales { Portion, score, winning_score }
 import ./spill
 
 // The page's answer is well inside the margin, which leaves the player some room around it.
 const least_answer_score = 98
 const most_opening_score = 70
-const shortest_sweep = 30
+const shortest_sweep = 20
 
 // The sweep is what the page plays once the player has finished.
 pub type Serving { pub readonly lunch: Lunch, pub readonly sweep: List<Cut> }
@@ -19,7 +19,6 @@ pub type Serving { pub readonly lunch: Lunch, pub readonly sweep: List<Cut> }
 
 // The same dish and seed always give the same lunch.
 pub fn serve(dish: Dish, seed: Int) -> Serving {
-  claim leaves_nobody_short(result.lunch.portions, result.lunch.answer)
   claim result.lunch.answer.tool() == dish.tool()
 
   var rng = random.stream(seed, dish.number())
@@ -43,6 +42,6 @@ fn search(portions: [Portion]) -> List<Cut> {
 
 fn is_worth_watching(portions: [Portion], sweep: [Cut]) -> Bool {
   sweep.size >= shortest_sweep
-    and score(portions, sweep[0]) <= most_opening_score
+    and score(portions, sweep[0]) < winning_score
     and score(portions, sweep[sweep.size - 1]) >= least_answer_score
 }

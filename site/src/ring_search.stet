@@ -6,10 +6,10 @@ import ./scales { Portion }
 import ./vector { Vector, ring_around, road }
 
 // Each pass looks at a grid round the best center so far: its spacing, and its reach in cells.
-const passes = [(55.0, 6), (14.0, 4), (4.0, 3), (1.0, 3)]
+const passes = [(70.0, 4), (20.0, 3), (6.0, 2), (2.0, 2)]
 
-const stride = 4.0
-const longest_trail = 70
+const stride = 5.0
+const longest_trail = 50
 const turns = [0.0, -0.25, 0.25, -0.6, 0.6]
 const first_headings = 12
 const most_cheese_error = 0.02

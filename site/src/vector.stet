@@ -1,4 +1,5 @@
 // Smooth geometry in millimeters, for aiming, searching and drawing. Weighing never uses it.
+import sorted
 import ./cut { Line, Point, Ring, largest_radius, longest_step, smallest_radius }
 
 const units_per_millimeter = 10.0
@@ -55,6 +56,7 @@ pub fn mean(spots: [Vector]) -> Vector {
 pub fn median(take lengths: List<F64>) -> F64 {
   require not lengths.is_empty()
 
-  lengths.sort()
-  (lengths[(lengths.size - 1) / 2] + lengths[lengths.size / 2]) / 2.0
+  half = lengths.size / 2
+  sorted.select_nth(edit lengths, half, (a, b) => a < b)
+  ((lengths[..half].max() else lengths[half]) + lengths[half]) / 2.0
 }
