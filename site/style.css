@@ -6,6 +6,12 @@
   --sign: #ffc21a;
   --ink: #17181b;
   --slab: #23252a;
+  --mo: #5cc8ff;
+  --bert: #ff8fa8;
+  --fair: #4be3ac;
+  --bread: #f3e4c4;
+  --cheese: #ffb31c;
+  --pickle: #8ac943;
   --font-size: 15px;
   --font-heading: "Avenir Next Condensed", "Roboto Condensed", "Arial Narrow", "Liberation Sans Narrow", sans-serif;
 }
@@ -63,12 +69,12 @@ canvas {
   aspect-ratio: 4 / 3;
   border-radius: 12px;
   background: #2c2f35;
-  cursor: move;
   touch-action: none;
   user-select: none;
 }
 
-canvas.over-handle { cursor: grab }
+canvas.aiming { cursor: move }
+canvas.aiming.over-handle { cursor: grab }
 
 /* The menu. A square lunch is for the knife, and a round one is for the cutter. */
 
@@ -106,3 +112,31 @@ nav { display: flex; gap: 6px }
 
 .slider { display: grid; grid-template-columns: auto 1fr 4em; align-items: center; gap: 10px }
 .slider span { text-align: end; font-variant-numeric: tabular-nums; white-space: nowrap }
+
+.commentary { padding-top: 12px; border-top: 1px solid #3a3d44 }
+.commentary h3 { margin: 0; font-size: 1.15rem; font-weight: 700 }
+.commentary p { margin: 4px 0 0; font-size: 0.93rem; line-height: 1.35 }
+.commentary .won { color: var(--fair) }
+.hint { color: var(--muted-foreground) }
+
+.attempts { display: flex; gap: 6px; margin: auto 0 0; padding: 0; list-style: none }
+
+.attempts li {
+  display: grid;
+  flex: 1;
+  margin: 0;
+  padding: 4px;
+  border: 1px dashed #5b5e66;
+  border-radius: 7px;
+  color: var(--muted-foreground);
+  line-height: 1.2;
+  text-align: center;
+}
+
+.attempts .made { border-style: solid; color: var(--foreground) }
+.attempts .won { border-color: var(--fair); color: var(--fair) }
+
+.controls { display: grid; grid-template-columns: 3fr 2fr; gap: 10px 8px }
+.controls .slider { grid-column: 1 / -1 }
+.controls button { min-height: 44px }
+.controls .primary { background: var(--sign); color: var(--ink); font-size: 1.05rem; font-weight: 700 }

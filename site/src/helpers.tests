@@ -1,5 +1,9 @@
-import test_tabs { BrowserTab, TestColor, css, wait }
+import test_tabs { BrowserTab, TestColor, css, open_tab, wait }
+import ./aim
 import ./cut { Cut, Point }
+import ./kitchen
+import ./lunch { Lunch }
+import ./menu { Dish }
 import ./scales { Portion }
 
 pub const canvas = css("canvas")
@@ -40,4 +44,39 @@ pub fn color_on_road(tab: BrowserTab, x: F64, y: F64) -> TestColor {
   wait(120ms)
   scale = pixels_per_millimeter(tab)
   tab.color_at(canvas, x * scale, y * scale)
+}
+
+pub const seed = 7
+
+pub fn lunch_of(dish: Dish) -> Lunch { kitchen.serve(dish, seed).lunch }
+
+// Opens the page at a known lunch, ready for the first cut.
+pub fn open_lunch(dish: Dish) -> BrowserTab {
+  tab = open_tab("/?lunch={dish.name}&seed={seed}")
+  tab.set_frame_rate(10)
+  tab
+}
+
+// Moves a resting tool to the lunch's answer, to the nearest degree or millimeter.
+pub fn aim_at_answer(tab: BrowserTab, dish: Dish) {
+  answer = lunch_of(dish).answer
+  center = answer.center()
+  drag_on_road(tab, (440.0, 330.0), (F64(center.x) / 10.0, F64(center.y) / 10.0))
+  tab.type(css(".slider input"), "{aim.setting(answer)}")
+}
+
+pub fn cut_and_wait(tab: BrowserTab) {
+  tab.click("Cut and weigh")
+  wait(1700ms)
+}
+
+// The crumbs of each food that the scales show for Mo and for Bert.
+pub fn shown_shares(tab: BrowserTab) -> List<Text> { tab.texts(css(".balances b")) }
+
+pub fn counted_shares(dish: Dish, cut: Cut) -> List<Text> {
+  lunch_of(dish).portions.flat_map(portion => {
+    mo = counted_for_mo(portion, cut)
+    shares: List<Text> = ["Mo: {mo}", "Bert: {portion.crumbs.size - mo}"]
+    shares
+  })
 }

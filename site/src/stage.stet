@@ -11,7 +11,12 @@ const handle_reach = 30.0
 // On a canvas that's narrower than this, the handles stop shrinking with the road.
 const roomy_width = 660.0
 
-live scene = Scene.aiming(game.cut)
+live last_cut = game.round.attempts.last()?.cut
+
+live scene: Scene = match game.phase {
+  :aiming => :aiming(game.cut, @last_cut)
+  :weighing | :finished => :parting(game.cut, game.progress)
+}
 
 fn zoom_at(width: F64) -> F64 { max(1.0, roomy_width / max(width, 100.0)) }
 
@@ -47,6 +52,7 @@ pub view Stage() {
   <canvas
     role="img"
     aria-label="{game.order.dish.title}, flattened on the road"
+    class.aiming={game.phase == :aiming}
     class.over-handle={@is_over_handle}
     on.mount={await animate(element)}
     on.pointerdown={if event.button == 0 { game.take_hold(event.id, grip_at(event)) }}

@@ -65,6 +65,14 @@ pub fn paint_edge(pen: Pen, cut: Cut, color: Str, width: F64) {
   pen.stroke()
 }
 
+// A dashed line where the player last cut.
+pub fn paint_scar(pen: Pen, cut: Cut, zoom: F64) {
+  pen.save()
+  pen.set_line_dash([9.0 * zoom, 7.0 * zoom])
+  paint_edge(pen, cut, "#d5d8de", 2.0 * zoom)
+  pen.restore()
+}
+
 pub fn paint_handles(pen: Pen, cut: Cut, zoom: F64) {
   center = Vector.of(cut.center())
   paint_knob(pen, center, 0.0, 4, 0.85 * zoom)

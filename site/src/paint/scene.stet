@@ -1,13 +1,17 @@
 // Puts one frame together.
 import browser
-import ../cut { Cut }
+import math { pi }
+import ../cut { Cut, Worker }
 import ../scales { Portion }
+import ../vector { Vector, angle_of, radius_of }
 import ./asphalt
 import ./blade
 import ./crumbs
 import ./pen { Pen, fit, new_layer, stamp }
 
-pub type Scene = aiming(cut: Cut)
+const widest_gap = 11.0
+
+pub type Scene = aiming(cut: Cut, last_cut: Cut?) | parting(cut: Cut, progress: F64)
 
 // `zoom` enlarges the handles and labels on a small screen.
 pub type Easel { pen: Pen, ground: Pen, food: Pen, zoom: F64 }
@@ -22,16 +26,47 @@ pub fn Easel.new(canvas: HTMLCanvasElement, pixels: Int, zoom: F64, portions: [P
 pub fn Easel.paint(self, scene: Scene) {
   stamp(@pen, @ground)
   match scene {
-    :aiming(cut) => {
-      @paint_divided(cut, blade.steel)
+    :aiming(cut, last_cut) => {
+      @paint_divided(cut, blade.steel, last_cut)
       blade.paint_handles(@pen, cut, @zoom)
     }
+    :parting(cut, progress) => @paint_parted(cut, widest_gap * (pi * progress.sqrt()).sin())
   }
 }
 
-fn Easel.paint_divided(self, cut: Cut, color: Str) {
+fn Easel.paint_divided(self, cut: Cut, color: Str, last_cut: Cut?) {
   blade.tint_sides(@pen, cut)
   stamp(@pen, @food)
+  if last_cut is some(last) { blade.paint_scar(@pen, last, @zoom) }
   blade.paint_edge(@pen, cut, color, 3.0 * @zoom)
   blade.paint_tags(@pen, cut, @zoom)
+}
+
+// The two shares spring apart, or for a ring, the inner one shrinks and the outer one spreads.
+fn Easel.paint_parted(self, cut: Cut, gap: F64) {
+  blade.tint_sides(@pen, cut)
+  for worker in Worker.all {
+    @pen.save()
+    shift_toward_mo(@pen, cut, if worker == :mo { gap } else { -gap })
+    blade.trace_side(@pen, cut, worker)
+    @pen.clip(:evenodd)
+    stamp(@pen, @food)
+    @pen.restore()
+  }
+
+  blade.paint_tags(@pen, cut, @zoom)
+}
+
+fn shift_toward_mo(pen: Pen, cut: Cut, distance: F64) {
+  match cut {
+    :line(line) => {
+      step = Vector.toward(angle_of(line)).quarter_turn() * distance
+      pen.translate(step.x, step.y)
+    }
+    :ring(ring) => {
+      (center, shrink) = (Vector.of(ring.center), distance / radius_of(ring))
+      pen.translate(center.x * shrink, center.y * shrink)
+      pen.scale(1.0 - shrink, 1.0 - shrink)
+    }
+  }
 }

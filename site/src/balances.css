@@ -1,0 +1,42 @@
+.balances { display: grid; gap: 8px; margin: 0; padding: 0; list-style: none }
+
+li { display: grid; grid-template-columns: 2.6em 1fr 2.6em; align-items: baseline; margin: 0 }
+
+/* The seesaw's pivot. */
+li::after {
+  content: "";
+  grid-column: 1 / -1;
+  justify-self: center;
+  border: solid transparent;
+  border-width: 0 7px 9px;
+  border-bottom-color: #777b84;
+}
+
+b { font-size: 1.1rem; font-variant-numeric: tabular-nums }
+.for-mo { color: var(--mo) }
+.for-bert { color: var(--bert); text-align: end }
+
+.food { font-weight: 600; text-align: center }
+.food small { color: var(--muted-foreground); font-weight: 400 }
+.food-bread .food { color: var(--bread) }
+.food-cheese .food { color: var(--cheese) }
+.food-pickle .food { color: var(--pickle) }
+.tick { position: absolute; color: var(--fair); white-space: pre }
+
+.beam {
+  position: relative;
+  grid-column: 1 / -1;
+  height: 10px;
+  margin: 5px 2.4em 0;
+  border-radius: 5px;
+  background: var(--bert);
+}
+
+.share { height: 100%; border-radius: 5px 0 0 5px; background: var(--mo) }
+.margin { position: absolute; inset-block: -3px; border-inline: 1.5px solid white }
+.unweighed :is(.beam, .share) { background: #484b53 }
+
+@media (prefers-reduced-motion: no-preference) {
+  .beam { transition: rotate var(--settling, 0.8s) cubic-bezier(0.3, 1.8, 0.5, 1) }
+  .share { transition: width var(--settling, 0.8s) }
+}

@@ -1,0 +1,44 @@
+// What the page says about the state of play.
+import ./cut { Tool, Worker }
+import ./game
+import ./round { Attempt }
+import ./scales { Split, least_fair_percent, winning_score }
+
+pub view Commentary() {
+  <div class="commentary" role="status">
+    if game.round.attempts.last() is some(attempt) {
+      <h3 class.won={game.round.is_won()}>{headline(attempt)}</h3>
+      if attempt.least_fair() is some(split) { <p>{complaint(split)}</p> }
+    } else {
+      <h3>{goal(game.round.tool())}</h3>
+      <p>"Mo and Bert each want at least {least_fair_percent}% of every food."</p>
+    }
+    if game.phase == :aiming {
+      <p class="hint">{hint(game.round.tool(), game.round.attempts.is_empty())}</p>
+    }
+  </div>
+}
+
+table goal(tool: Tool) -> Str {
+  :knife  => "Halve both with one straight cut"
+  :cutter => "Halve all three with one ring"
+}
+
+table hint(tool: Tool, is_first_cut: Bool) -> Str {
+  :knife  | true  => "Drag anywhere to slide the knife. Drag an outer handle to turn it."
+  :cutter | true  => "Drag anywhere to move the cutter. Drag its rim to resize it."
+  _       | false => "Move the cut and weigh again. A dashed line marks your last try."
+}
+
+fn headline(attempt: Attempt) -> Text {
+  if attempt.score == 100 { return "Perfect! You scored 100" }
+  if attempt.score >= winning_score { return "Fair shares! You scored {attempt.score}" }
+  "You scored {attempt.score}, and {winning_score} wins"
+}
+
+fn complaint(split: Split) -> Text {
+  if split.mo == split.bert { return "Every food is halved to the crumb." }
+  lucky = if split.mo > split.bert { Worker.mo } else { Worker.bert }
+  extra = (Int(split.mo) - split.bert).abs().with_noun("more crumb")
+  "The {split.food.name} was least fair: {lucky.label} got {extra}."
+}

@@ -1,0 +1,62 @@
+import test_tabs { css, wait }
+import ./helpers { aim_at_answer, counted_shares, cut_and_wait, open_lunch, shown_shares }
+import ./menu { Dish }
+
+with test_tabs
+
+test "the scales give nothing away until a cut, and then show its true shares" {
+  dish = each(Dish.sandwich, Dish.ploughmans)
+  tab = open_lunch(dish)
+  expect shown_shares(tab).all(share => share.ends_with("?"))
+  cut_and_wait(tab)
+  expect shown_shares(tab) == counted_shares(dish, dish.tool().resting_cut())
+}
+
+test "a miss is scored by its worst food, whose seesaw dips on the heavy side" {
+  tab = open_lunch(:sandwich)
+  cut_and_wait(tab)
+  expect shown_shares(tab) == ["Mo: 493", "Bert: 407", "Mo: 393", "Bert: 207"]
+  expect tab.texts(css(".food")) == ["Bread 900 crumbs", "Cheese 600 crumbs"]
+  expect tab.is_visible("You scored 69, and 92 wins")
+  expect tab.is_visible("The cheese was least fair: Mo got 186 more crumbs.")
+  expect tab.texts(css(".attempts b")) == ["69", "–", "–"]
+  expect tab.attribute(css(".food-cheese .share"), "style") == "width: 65.5%;"
+  expect tab.attribute(css(".food-cheese .beam"), "style") == "rotate: -3.875deg;"
+}
+
+test "the same cut isn't charged twice" {
+  tab = open_lunch(:sandwich)
+  tab.double_click("Cut and weigh")
+  wait(2s)
+  tab.press("enter")
+  expect tab.texts(css(".attempts b")) == ["69", "–", "–"]
+  tab.type("Angle", "91")
+  cut_and_wait(tab)
+  expect tab.count(css(".attempts .made")) == 2
+}
+
+test "every dish can be won with the page's own controls, and leads to the next" {
+  set_time_limit(180s)
+  dish = each(Dish.all)
+  tab = open_lunch(dish)
+  aim_at_answer(tab, dish)
+  cut_and_wait(tab)
+  expect tab.count(css(".attempts .won")) == 1
+  expect tab.count(css(".tick")) == (if dish.number() > 4 { 3 } else { 2 })
+
+  tab.click(if dish == :special { "Another helping" } else { "Next lunch" })
+  expect tab.texts(css("h2")) == [Dish.all[min(dish.number(), 7)].title]
+  expect tab.count(css(".attempts .made")) == 0
+}
+
+test "after three misses, the same dish is offered again" {
+  tab = open_lunch(:sandwich)
+  for angle in ["80", "85", "90"] {
+    tab.type("Angle", angle)
+    cut_and_wait(tab)
+  }
+
+  tab.click("Another helping")
+  expect tab.texts(css("h2")) == ["Cheese sandwich"]
+  expect tab.texts(css(".attempts b")) == ["–", "–", "–"]
+}
