@@ -28,7 +28,7 @@ body::before {
 /* The road is as large as it can be while all of it fits in the window. */
 .page {
   --panel-width: 350px;
-  max-width: max(860px, calc((100dvh - 108px) * 4 / 3 + var(--panel-width) + 48px));
+  max-width: max(860px, calc((100dvh - 164px) * 4 / 3 + var(--panel-width) + 48px));
   margin: 0 auto;
   padding: 0 16px 16px;
   background: none;
@@ -110,22 +110,25 @@ nav { display: flex; gap: 6px }
 .panel h2 { font-family: var(--font-heading); font-size: 1.6rem; font-weight: 700 }
 .panel hgroup p { margin: 0; font-size: 0.75rem; letter-spacing: 0.1em; text-transform: uppercase }
 
-.slider { display: grid; grid-template-columns: auto 1fr 4em; align-items: center; gap: 10px }
-.slider span { text-align: end; font-variant-numeric: tabular-nums; white-space: nowrap }
-
 .commentary { padding-top: 12px; border-top: 1px solid #3a3d44 }
 .commentary h3 { margin: 0; font-size: 1.15rem; font-weight: 700 }
 .commentary p { margin: 4px 0 0; font-size: 0.93rem; line-height: 1.35 }
 .commentary .won { color: var(--fair) }
 .hint { color: var(--muted-foreground) }
 
-.attempts { display: flex; gap: 6px; margin: auto 0 0; padding: 0; list-style: none }
+/* The controls under the road. */
+
+.controls { display: flex; flex-wrap: wrap; align-items: center; gap: 10px; margin-top: 12px }
+.controls button { flex: 1 0 8.5em; min-height: 46px }
+.controls .primary { flex-basis: 9.5em; background: var(--sign); color: var(--ink); font-size: 1.05rem; font-weight: 700 }
+
+.attempts { display: flex; flex: 1 0 200px; gap: 4px; margin: 0; padding: 0; list-style: none }
 
 .attempts li {
   display: grid;
   flex: 1;
   margin: 0;
-  padding: 4px;
+  padding: 4px 0;
   border: 1px dashed #5b5e66;
   border-radius: 7px;
   color: var(--muted-foreground);
@@ -136,7 +139,5 @@ nav { display: flex; gap: 6px }
 .attempts .made { border-style: solid; color: var(--foreground) }
 .attempts .won { border-color: var(--fair); color: var(--fair) }
 
-.controls { display: grid; grid-template-columns: 3fr 2fr; gap: 10px 8px }
-.controls .slider { grid-column: 1 / -1 }
-.controls button { min-height: 44px }
-.controls .primary { background: var(--sign); color: var(--ink); font-size: 1.05rem; font-weight: 700 }
+.slider { display: grid; flex: 9 0 190px; grid-template-columns: auto minmax(0, 1fr) 4em; align-items: center; gap: 10px }
+.slider span { text-align: end; font-variant-numeric: tabular-nums; white-space: nowrap }

@@ -1,6 +1,7 @@
 // The page's layout.
 import widgets/toasts
 import widgets/tooltips
+import ./controls { Controls }
 import ./game
 import ./menu { Dish }
 import ./panel { Panel }
@@ -13,7 +14,7 @@ view Page() {
       <Menu/>
     </header>
     <main>
-      <section class="road"><Stage/></section>
+      <section class="road"><Stage/><Controls/></section>
       <Panel/>
     </main>
     <toasts.ToastList/>
