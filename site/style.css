@@ -110,7 +110,7 @@ nav { display: flex; gap: 6px }
 .panel h2 { font-family: var(--font-heading); font-size: 1.6rem; font-weight: 700 }
 .panel hgroup p { margin: 0; font-size: 0.75rem; letter-spacing: 0.1em; text-transform: uppercase }
 
-.commentary { padding-top: 12px; border-top: 1px solid #3a3d44 }
+.commentary { min-height: 6.6rem }
 .commentary h3 { margin: 0; font-size: 1.15rem; font-weight: 700 }
 .commentary p { margin: 4px 0 0; font-size: 0.93rem; line-height: 1.35 }
 .commentary .won { color: var(--fair) }
@@ -136,8 +136,10 @@ nav { display: flex; gap: 6px }
   text-align: center;
 }
 
+.attempts small { font-size: 0.72rem }
 .attempts .made { border-style: solid; color: var(--foreground) }
 .attempts .won { border-color: var(--fair); color: var(--fair) }
 
-.slider { display: grid; flex: 9 0 190px; grid-template-columns: auto minmax(0, 1fr) 4em; align-items: center; gap: 10px }
+.slider { display: grid; flex: 9 0 190px; grid-template-columns: auto minmax(0, 1fr) 3.8em; align-items: center; gap: 8px; padding: 0 6px }
+.slider input { width: 100% }
 .slider span { text-align: end; font-variant-numeric: tabular-nums; white-space: nowrap }

@@ -1,6 +1,21 @@
+h4 {
+  margin: 0;
+  padding-top: 12px;
+  border-top: 1px solid #3a3d44;
+  color: var(--muted-foreground);
+  font-size: 0.75rem;
+  letter-spacing: 0.1em;
+  text-align: center;
+  text-transform: uppercase;
+}
+
+h4.sweep { color: var(--fair) }
+
+/* The seesaws have to keep up with a sweep. */
+.balances.sweep { --settling: 0s }
 .balances { display: grid; gap: 8px; margin: 0; padding: 0; list-style: none }
 
-li { display: grid; grid-template-columns: 2.6em 1fr 2.6em; align-items: baseline; margin: 0 }
+li { display: grid; grid-template-columns: 3.3em 1fr 3.3em; align-items: baseline; margin: 0 }
 
 /* The seesaw's pivot. */
 li::after {
@@ -16,6 +31,9 @@ b { font-size: 1.1rem; font-variant-numeric: tabular-nums }
 .for-mo { color: var(--mo) }
 .for-bert { color: var(--bert); text-align: end }
 
+.earlier { grid-row: 2; align-self: start; color: var(--muted-foreground); font-size: 0.72rem; line-height: 1; white-space: nowrap }
+.earlier + .earlier { text-align: end }
+
 .food { font-weight: 600; text-align: center }
 .food small { color: var(--muted-foreground); font-weight: 400 }
 .food-bread .food { color: var(--bread) }
@@ -25,9 +43,10 @@ b { font-size: 1.1rem; font-variant-numeric: tabular-nums }
 
 .beam {
   position: relative;
-  grid-column: 1 / -1;
+  grid-area: 2 / 2;
+  align-self: end;
   height: 10px;
-  margin: 5px 2.4em 0;
+  margin-top: 6px;
   border-radius: 5px;
   background: var(--bert);
 }

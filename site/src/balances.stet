@@ -4,16 +4,33 @@ import ./scales { Portion, Split, least_fair_percent, winning_score }
 
 const steepest_tilt = 5.0
 
-// There are no splits until something has been weighed.
-pub view Balances(splits: [Split]) {
-  <ul class="balances" aria-label="The scales">
+live caption: Text = match game.phase {
+  :sweeping => "Searching for a fair cut…"
+  :finished => "The green cut scores {scales.score(game.round.lunch.portions, game.swept_cut)}"
+  else => if game.splits.is_empty() { "Nothing weighed yet" } else { "Your last cut" }
+}
+
+// While the sweep has the scales, the player's own figures stay beside it.
+live players_splits: List<Split> = if game.is_done {
+  game.round.attempts.last()?.splits else []
+} else {
+  []
+}
+
+pub view Balances() {
+  <h4 class.sweep={game.is_done}>{@caption}</h4>
+  <ul class="balances" class.sweep={game.is_done} aria-label="The scales">
     for index, portion in game.round.lunch.portions key portion.food {
-      <Balance portion={portion} split={splits.get(index)}/>
+      <Balance
+        portion={portion}
+        split={game.splits.get(index)}
+        earlier={@players_splits.get(index)}
+      />
     }
   </ul>
 }
 
-view Balance(portion: Portion, split: Split?) {
+view Balance(portion: Portion, split: Split?, earlier: Split?) {
   live percent = 100.0 * (split?.fraction() else 0.5)
   live tilt = ((50.0 - @percent) / 4.0).clamp(-steepest_tilt, steepest_tilt)
   live is_fair = (split?.score() else 0) >= winning_score
@@ -30,6 +47,10 @@ view Balance(portion: Portion, split: Split?) {
       <div class="share" style.width="{@percent}%"></div>
       <div class="margin" style.inset-inline="{least_fair_percent}%"></div>
     </div>
+    if earlier is some(own) {
+      <small class="earlier">"was {own.mo}"</small>
+      <small class="earlier">"was {own.bert}"</small>
+    }
   </li>
 }
 

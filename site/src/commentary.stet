@@ -9,6 +9,8 @@ pub view Commentary() {
     if game.round.attempts.last() is some(attempt) {
       <h3 class.won={game.round.is_won()}>{headline(attempt)}</h3>
       if attempt.least_fair() is some(split) { <p>{complaint(split)}</p> }
+    } else if game.is_done {
+      <h3>"Here's how it's done"</h3>
     } else {
       <h3>{goal(game.round.tool())}</h3>
       <p>"Mo and Bert each want at least {least_fair_percent}% of every food."</p>
@@ -16,6 +18,7 @@ pub view Commentary() {
     if game.phase == :aiming {
       <p class="hint">{hint(game.round.tool(), game.round.attempts.is_empty())}</p>
     }
+    if game.is_done { <p class="hint">{explanation(game.round.tool())}</p> }
   </div>
 }
 
@@ -28,6 +31,11 @@ table hint(tool: Tool, is_first_cut: Bool) -> Str {
   :knife  | true  => "Drag anywhere to slide the knife. Drag an outer handle to turn it."
   :cutter | true  => "Drag anywhere to move the cutter. Drag its rim to resize it."
   _       | false => "Move the cut and weigh again. A dashed line marks your last try."
+}
+
+table explanation(tool: Tool) -> Str {
+  :knife  => "The green line always halves the bread. It turns until it halves the cheese too."
+  :cutter => "The green ring keeps the bread and cheese fair. It roams until the pickle is too."
 }
 
 fn headline(attempt: Attempt) -> Text {

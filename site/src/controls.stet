@@ -9,6 +9,7 @@ pub view Controls() {
   <div class="controls">
     <Attempts/>
     <Slider/>
+    <AnswerButton/>
     <MainButton/>
   </div>
 }
@@ -25,6 +26,16 @@ view Attempts() {
       </li>
     }
   </ol>
+}
+
+view AnswerButton() {
+  <button on.click={game.toggle_sweep()}>
+    match game.phase {
+      :sweeping => "Skip ahead"
+      :finished => "Watch again"
+      else => "Show answer"
+    }
+  </button>
 }
 
 // This stays one element, and is never truly disabled, so that it keeps the keyboard's focus.
@@ -47,7 +58,7 @@ view MainButton() {
 view Slider() {
   live setting = aim.setting(game.cut)
 
-  <label class="slider">
+  <div class="slider">
     match game.round.tool() {
       :knife => {
         "Angle"
@@ -76,5 +87,5 @@ view Slider() {
         <span>"{@setting} mm"</span>
       }
     }
-  </label>
+  </div>
 }

@@ -5,15 +5,17 @@ import ./kitchen
 import ./menu { Dish }
 import ./order { Order, seed_count }
 import ./round { Round }
+import ./scales { weigh }
 import ./vector { Vector }
 
-pub type Phase = aiming | weighing | finished
+pub type Phase = aiming | weighing | sweeping | finished
 
 // The pointer that pressed last has the tool.
 type Hold { pointer: Int, grip: Grip }
 
 pub var order = linked_order() else fresh_order(:toast)
-pub var round = Round(kitchen.serve(@order.dish, @order.seed).lunch)
+pub var serving = kitchen.serve(@order.dish, @order.seed)
+pub var round = Round(@serving.lunch)
 pub var cut = @round.tool().resting_cut()
 pub var phase = Phase.aiming
 
@@ -21,18 +23,36 @@ pub var phase = Phase.aiming
 pub var progress = 0.0
 var hold: Hold? = none
 
-pub live is_done = @phase == :finished
+// Once the answer is on show, no more cuts can be made.
+pub live is_done = @phase is :sweeping | :finished
+
+// The sweep starts and ends slowly.
+pub live sweep_step = {
+  part = if @phase == :sweeping { @progress * @progress * (3.0 - 2.0 * @progress) } else { 1.0 }
+  (part * F64(@serving.sweep.size - 1)).round().to_int_clamped()
+}
+
+pub live swept_cut = @serving.sweep[@sweep_step]
+
+// What's on the scales, which is nothing before the first cut.
+pub live splits = if @is_done {
+  weigh(@round.lunch.portions, @swept_cut)
+} else {
+  @round.attempts.last()?.splits else []
+}
 
 // A win moves on to the next dish, if there is one.
 pub live next_dish = if @round.is_won() { @order.dish.next() else @order.dish } else { @order.dish }
 
 live phase_seconds: F64? = match @phase {
-  :weighing => 1.4
+  :weighing => if @round.is_over() { 2.6 } else { 1.1 }
+  :sweeping => 5.0
   :aiming | :finished => none
 }
 
 live next_phase: Phase = match @phase {
-  :weighing if @round.is_over() => :finished
+  :weighing if @round.is_over() => :sweeping
+  :sweeping => :finished
   else => :aiming
 }
 
@@ -68,7 +88,8 @@ pub fn serve(dish: Dish) {
   // Once the player moves on from a linked lunch, a reload shouldn't bring it back.
   if linked_order() is not none { router.replace("/") }
   @order = fresh_order(dish)
-  @round = Round(kitchen.serve(@order.dish, @order.seed).lunch)
+  @serving = kitchen.serve(@order.dish, @order.seed)
+  @round = Round(@serving.lunch)
   @cut = dish.tool().resting_cut()
   enter(:aiming)
 }
@@ -94,4 +115,9 @@ pub live can_cut = @phase == :aiming and @round.attempts.last()?.cut != @cut
 
 pub fn make_cut() {
   if @can_cut and @round.make_cut(@cut) { enter(:weighing) }
+}
+
+// Starting the sweep gives up any cuts that are left.
+pub fn toggle_sweep() {
+  enter(if @phase == :sweeping { :finished } else { :sweeping })
 }

@@ -67,7 +67,7 @@ pub fn aim_at_answer(tab: BrowserTab, dish: Dish) {
 
 pub fn cut_and_wait(tab: BrowserTab) {
   tab.click("Cut and weigh")
-  wait(1700ms)
+  wait(2900ms)
 }
 
 // The crumbs of each food that the scales show for Mo and for Bert.

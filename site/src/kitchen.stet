@@ -11,11 +11,12 @@ import ./spill
 // The page's answer is well inside the margin, which leaves the player some room around it.
 const least_answer_score = 98
 const most_opening_score = 70
-const shortest_sweep = 20
+const shortest_sweep = 60
 
 // The sweep is what the page plays once the player has finished.
 pub type Serving { pub readonly lunch: Lunch, pub readonly sweep: List<Cut> }
   claim @sweep.last() == @lunch.answer
+  claim every cut in @sweep { halves_bread(@lunch.portions, cut) }
 
 // The same dish and seed always give the same lunch.
 pub fn serve(dish: Dish, seed: Int) -> Serving {
@@ -25,7 +26,9 @@ pub fn serve(dish: Dish, seed: Int) -> Serving {
   loop {
     portions = spill.flatten(dish, edit rng)
     if score(portions, dish.tool().resting_cut()) > most_opening_score { continue }
-    sweep = search(portions)
+
+    // Rounding to the road's units leaves some of the search's cuts a crumb out.
+    sweep = search(portions).filter(cut => halves_bread(portions, cut))
     answer = sweep.last() else continue
     if answer.tool() != dish.tool() or not is_worth_watching(portions, sweep) { continue }
     if Lunch.checked(portions, answer) is some(lunch) { return Serving { lunch, sweep } }
@@ -38,6 +41,12 @@ fn search(portions: [Portion]) -> List<Cut> {
     [bread, cheese, pickle] => ring_search.sweep(bread, cheese, pickle)
     else => panic("a lunch has two foods or three")
   }
+}
+
+fn halves_bread(portions: [Portion], cut: Cut) -> Bool {
+  first = portions.first() else return false
+  split = first.split(cut)
+  split.food == :bread and split.mo == split.bert
 }
 
 fn is_worth_watching(portions: [Portion], sweep: [Cut]) -> Bool {

@@ -13,7 +13,7 @@ test "every dish is served with a sweep that keeps the bread halved and ends at 
   }
 
   for cut in serving.sweep {
-    expect percent_off_half(portions[0], cut) < 0.4
+    expect percent_off_half(portions[0], cut) == 0.0
     if portions.size == 3 { expect percent_off_half(portions[1], cut) <= 2.0 }
   }
 }

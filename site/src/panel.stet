@@ -3,11 +3,10 @@ import browser
 import icons { Icon }
 import widgets/toasts
 import ./balances { Balances }
+import ./chart { Chart }
 import ./commentary { Commentary }
 import ./game
 import ./menu
-
-live splits = game.round.attempts.last()?.splits else []
 
 action copy_link() {
   skip if running
@@ -36,7 +35,8 @@ pub view Panel() {
         <Icon name={icons.link}/>
       </button>
     </header>
-    <Balances splits={@splits}/>
     <Commentary/>
+    <Balances/>
+    if game.is_done { <Chart/> }
   </section>
 }

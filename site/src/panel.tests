@@ -40,10 +40,11 @@ test "every dish can be won with the page's own controls, and leads to the next"
   dish = each(Dish.all)
   tab = open_lunch(dish)
   aim_at_answer(tab, dish)
-  cut_and_wait(tab)
+  tab.click("Cut and weigh")
   expect tab.count(css(".attempts .won")) == 1
   expect tab.count(css(".tick")) == (if dish.number() > 4 { 3 } else { 2 })
 
+  wait(3s)
   tab.click(if dish == :special { "Another helping" } else { "Next lunch" })
   expect tab.texts(css("h2")) == [Dish.all[min(dish.number(), 7)].title]
   expect tab.count(css(".attempts .made")) == 0

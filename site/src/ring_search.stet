@@ -8,8 +8,11 @@ import ./vector { Vector, ring_around, road }
 // Each pass looks at a grid round the best center so far: its spacing, and its reach in cells.
 const passes = [(70.0, 4), (20.0, 3), (6.0, 2), (2.0, 2)]
 
+// The trail chooses its heading once in each stride, and has rings in between so that it plays
+// smoothly.
 const stride = 5.0
-const longest_trail = 50
+const rings_per_stride = 4
+const longest_trail = 200
 const turns = [0.0, -0.25, 0.25, -0.6, 0.6]
 const first_headings = 12
 const most_cheese_error = 0.02
@@ -57,14 +60,16 @@ fn Search.trail_from(self, start: Vector) -> List<Cut> {
   all_round = List.filled_by(first_headings, i => tau * F64(i) / F64(first_headings))
   var center = start, heading = @best_for_cheese(start, all_round)
   var rings: List<Cut> = [@halving_ring(start)]
-  for _ in 0..longest_trail {
-    center += Vector.toward(heading) * stride
+  for step in 1..=longest_trail {
+    center += Vector.toward(heading) * (stride / F64(rings_per_stride))
     ring = @halving_ring(center)
     is_too_wide = ring is :ring(shape) and shape.radius == largest_radius
     if is_too_wide or center.distance_to_edge() < 0.0 { break }
     if error(@cheese, ring) > most_cheese_error { break }
     rings.push(ring)
-    heading = @best_for_cheese(center, turns.map(turn => heading + turn))
+    if step % rings_per_stride == 0 {
+      heading = @best_for_cheese(center, turns.map(turn => heading + turn))
+    }
   }
 
   rings

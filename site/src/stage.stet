@@ -6,6 +6,7 @@ import ./paint/scene { Easel, Scene }
 import ./vector { Vector, road }
 
 const most_pixels = 2640
+const wake_spacing = 14
 const handle_reach = 30.0
 
 // On a canvas that's narrower than this, the handles stop shrinking with the road.
@@ -13,9 +14,14 @@ const roomy_width = 660.0
 
 live last_cut = game.round.attempts.last()?.cut
 
+// Some of the cuts that the sweep has passed through.
+live wake =
+  List.filled_by(game.sweep_step.ceil_div(wake_spacing), i => game.serving.sweep[i * wake_spacing])
+
 live scene: Scene = match game.phase {
   :aiming => :aiming(game.cut, @last_cut)
-  :weighing | :finished => :parting(game.cut, game.progress)
+  :weighing => :parting(game.cut, game.progress)
+  :sweeping | :finished => :sweeping(game.swept_cut, @wake, @last_cut)
 }
 
 fn zoom_at(width: F64) -> F64 { max(1.0, roomy_width / max(width, 100.0)) }

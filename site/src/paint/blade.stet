@@ -7,11 +7,12 @@ import ../vector { Vector, angle_of, radius_of, road }
 import ./pen { Pen, box, disc }
 
 pub const steel = "#ffffff"
+pub const mint = "#4be3ac"
 const ink = "#17181b"
 
 // From anywhere on the road, this is far enough to leave it.
 const far = road.x + road.y
-const tag_margin = 34.0
+const tag_margin = 40.0
 
 table color_of(worker: Worker) -> Str {
   :mo   => "#5cc8ff"
@@ -71,6 +72,19 @@ pub fn paint_scar(pen: Pen, cut: Cut, zoom: F64) {
   pen.set_line_dash([9.0 * zoom, 7.0 * zoom])
   paint_edge(pen, cut, "#d5d8de", 2.0 * zoom)
   pen.restore()
+}
+
+// Earlier cuts are fainter.
+pub fn paint_wake(pen: Pen, cuts: [Cut]) {
+  pen.stroke_style = mint
+  pen.line_width = 1.5
+  for index, cut in cuts {
+    pen.global_alpha = 0.35 * F64(index + 1) / F64(cuts.size)
+    trace_edge(pen, cut)
+    pen.stroke()
+  }
+
+  pen.global_alpha = 1
 }
 
 pub fn paint_handles(pen: Pen, cut: Cut, zoom: F64) {

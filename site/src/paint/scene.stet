@@ -11,7 +11,10 @@ import ./pen { Pen, fit, new_layer, stamp }
 
 const widest_gap = 11.0
 
-pub type Scene = aiming(cut: Cut, last_cut: Cut?) | parting(cut: Cut, progress: F64)
+pub type Scene =
+  | aiming(cut: Cut, last_cut: Cut?)
+  | parting(cut: Cut, progress: F64)
+  | sweeping(cut: Cut, wake: List<Cut>, last_cut: Cut?)
 
 // `zoom` enlarges the handles and labels on a small screen.
 pub type Easel { pen: Pen, ground: Pen, food: Pen, zoom: F64 }
@@ -31,6 +34,10 @@ pub fn Easel.paint(self, scene: Scene) {
       blade.paint_handles(@pen, cut, @zoom)
     }
     :parting(cut, progress) => @paint_parted(cut, widest_gap * (pi * progress.sqrt()).sin())
+    :sweeping(cut, wake, last_cut) => {
+      blade.paint_wake(@pen, wake)
+      @paint_divided(cut, blade.mint, last_cut)
+    }
   }
 }
 
