@@ -8,7 +8,7 @@ import ./round { Round }
 import ./scales { weigh }
 import ./vector { Vector }
 
-pub type Phase = aiming | weighing | sweeping | finished
+pub type Phase = rolling | aiming | weighing | sweeping | finished
 
 // The pointer that pressed last has the tool.
 type Hold { pointer: Int, grip: Grip }
@@ -17,7 +17,7 @@ pub var order = linked_order() else fresh_order(:toast)
 pub var serving = kitchen.serve(@order.dish, @order.seed)
 pub var round = Round(@serving.lunch)
 pub var cut = @round.tool().resting_cut()
-pub var phase = Phase.aiming
+pub var phase = first_phase()
 
 // How much of a timed phase has passed, from 0 to 1.
 pub var progress = 0.0
@@ -45,6 +45,7 @@ pub live splits = if @is_done {
 pub live next_dish = if @round.is_won() { @order.dish.next() else @order.dish } else { @order.dish }
 
 live phase_seconds: F64? = match @phase {
+  :rolling => 2.4
   :weighing => if @round.is_over() { 2.6 } else { 1.1 }
   :sweeping => 5.0
   :aiming | :finished => none
@@ -72,6 +73,10 @@ task run_phase {
   enter(@next_phase)
 }
 
+fn first_phase() -> Phase {
+  if Window.matches_media("(prefers-reduced-motion: reduce)") { :aiming } else { :rolling }
+}
+
 fn enter(next: Phase) {
   @phase = next
   @progress = 0.0
@@ -91,10 +96,12 @@ pub fn serve(dish: Dish) {
   @serving = kitchen.serve(@order.dish, @order.seed)
   @round = Round(@serving.lunch)
   @cut = dish.tool().resting_cut()
-  enter(:aiming)
+  enter(first_phase())
 }
 
+// Nobody has to wait for the roller.
 pub fn take_hold(pointer: Int, grip: Grip) {
+  if @phase == :rolling { enter(:aiming) }
   if @phase == :aiming { @hold = Hold { pointer, grip } }
 }
 

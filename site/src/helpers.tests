@@ -54,6 +54,7 @@ pub fn lunch_of(dish: Dish) -> Lunch { kitchen.serve(dish, seed).lunch }
 pub fn open_lunch(dish: Dish) -> BrowserTab {
   tab = open_tab("/?lunch={dish.name}&seed={seed}")
   tab.set_frame_rate(10)
+  tab.click(canvas)
   tab
 }
 

@@ -19,6 +19,7 @@ live wake =
   List.filled_by(game.sweep_step.ceil_div(wake_spacing), i => game.serving.sweep[i * wake_spacing])
 
 live scene: Scene = match game.phase {
+  :rolling => :rolling(game.progress)
   :aiming => :aiming(game.cut, @last_cut)
   :weighing => :parting(game.cut, game.progress)
   :sweeping | :finished => :sweeping(game.swept_cut, @wake, @last_cut)

@@ -56,3 +56,18 @@ test "only the latest finger moves the knife, and an interrupted touch lets go" 
   point_on_road(tab, 100.0, 100.0)
   expect is_blade(tab, 500.0, 8.0)
 }
+
+test "nothing can be cut until the roller has passed" {
+  tab = open_tab("/")
+  tab.set_frame_rate(10)
+  expect tab.is_disabled("Cut and weigh") and not is_blade(tab, 440.0, 8.0)
+  wait(3s)
+  expect tab.is_enabled("Cut and weigh") and is_blade(tab, 440.0, 8.0)
+}
+
+test "there's no roller for someone who has asked for less motion" {
+  tab = open_tab("/")
+  tab.set_reduced_motion(true)
+  tab.reload()
+  expect tab.is_enabled("Cut and weigh")
+}

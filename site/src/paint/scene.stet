@@ -3,32 +3,36 @@ import browser
 import math { pi }
 import ../cut { Cut, Worker }
 import ../scales { Portion }
-import ../vector { Vector, angle_of, radius_of }
+import ../vector { Vector, angle_of, radius_of, road }
 import ./asphalt
 import ./blade
 import ./crumbs
 import ./pen { Pen, fit, new_layer, stamp }
+import ./roller
 
 const widest_gap = 11.0
 
 pub type Scene =
+  | rolling(progress: F64)
   | aiming(cut: Cut, last_cut: Cut?)
   | parting(cut: Cut, progress: F64)
   | sweeping(cut: Cut, wake: List<Cut>, last_cut: Cut?)
 
 // `zoom` enlarges the handles and labels on a small screen.
-pub type Easel { pen: Pen, ground: Pen, food: Pen, zoom: F64 }
+pub type Easel { pen: Pen, ground: Pen, food: Pen, zoom: F64, has_pickle: Bool }
 
 pub fn Easel.new(canvas: HTMLCanvasElement, pixels: Int, zoom: F64, portions: [Portion]) -> Easel {
   (ground, food) = (new_layer(pixels), new_layer(pixels))
   asphalt.paint(ground)
   crumbs.paint(food, portions)
-  Easel { pen: fit(canvas, pixels), ground, food, zoom }
+  has_pickle = portions.any(portion => portion.food == :pickle)
+  Easel { pen: fit(canvas, pixels), ground, food, zoom, has_pickle }
 }
 
 pub fn Easel.paint(self, scene: Scene) {
   stamp(@pen, @ground)
   match scene {
+    :rolling(progress) => @paint_rolling(progress)
     :aiming(cut, last_cut) => {
       @paint_divided(cut, blade.steel, last_cut)
       blade.paint_handles(@pen, cut, @zoom)
@@ -76,4 +80,22 @@ fn shift_toward_mo(pen: Pen, cut: Cut, distance: F64) {
       pen.scale(1.0 - shrink, 1.0 - shrink)
     }
   }
+}
+
+// The lunch is whole ahead of the drum, and flat behind it.
+fn Easel.paint_rolling(self, progress: F64) {
+  front = (road.x + roller.length) * progress.pow(1.5)
+  crush = front - roller.drum_length / 2.0
+  @paint_between(crush, road.x, () => roller.paint_sandwich(@pen, @has_pickle))
+  @paint_between(0.0, crush, () => stamp(@pen, @food))
+  roller.paint(@pen, front)
+}
+
+fn Easel.paint_between(self, left: F64, right: F64, paint: fn()) {
+  @pen.save()
+  @pen.begin_path()
+  @pen.rect(left, 0, right - left, road.y)
+  @pen.clip()
+  paint()
+  @pen.restore()
 }
