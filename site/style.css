@@ -100,8 +100,8 @@ nav { display: flex; gap: 6px }
 .panel {
   display: flex;
   flex-direction: column;
-  gap: 12px;
-  padding: 16px 18px;
+  gap: 8px;
+  padding: 14px 18px;
   border-radius: 12px;
   background: var(--slab);
 }

@@ -1,6 +1,7 @@
 // A seesaw for each food, with Mo's crumbs on the left and Bert's on the right.
 import ./game
 import ./scales { Portion, Split, least_fair_percent, winning_score }
+import ./workers { Workers }
 
 const steepest_tilt = 5.0
 
@@ -19,6 +20,7 @@ live players_splits: List<Split> = if game.is_done {
 
 pub view Balances() {
   <h4 class.sweep={game.is_done}>{@caption}</h4>
+  <Workers/>
   <ul class="balances" class.sweep={game.is_done} aria-label="The scales">
     for index, portion in game.round.lunch.portions key portion.food {
       <Balance

@@ -1,0 +1,29 @@
+// How each worker takes what's on the scales.
+import ./cut { Worker }
+import ./scales { Food, Split, winning_score }
+
+pub type Mood = hungry | pleased | smug | short_of(Food)
+
+pub fn mood_of(worker: Worker, splits: [Split]) -> Mood {
+  if splits.is_empty() { return :hungry }
+  unfair = splits.filter(split => split.score() < winning_score)
+  if unfair.is_empty() { return :pleased }
+  losses = unfair.filter(split => (split.mo < split.bert) == (worker == :mo))
+  worst = losses.min_by(split => split.score()) else return :smug
+  :short_of(worst.food)
+}
+
+pub table remark(worker: Worker, mood: Mood) -> Str {
+  :mo   | :hungry            => "You left it on the road, Bert."
+  :bert | :hungry            => "It's still good. Halves?"
+  :mo   | :pleased           => "Can't say fairer than that."
+  :bert | :pleased           => "Lovely. Bit gritty."
+  :mo   | :smug              => "Looks fine to me."
+  :bert | :smug              => "No complaints here."
+  :mo   | :short_of(:bread)  => "He's got more bread!"
+  :mo   | :short_of(:cheese) => "Oi, that's my cheese!"
+  :mo   | :short_of(:pickle) => "I brought that pickle!"
+  :bert | :short_of(:bread)  => "Call that half the bread?"
+  :bert | :short_of(:cheese) => "Bit light on cheese here."
+  :bert | :short_of(:pickle) => "Where's my pickle gone?"
+}
