@@ -63,6 +63,8 @@ main {
   gap: 16px;
 }
 
+.road { position: relative }
+
 canvas {
   display: block;
   width: 100%;
@@ -80,7 +82,7 @@ canvas.aiming.over-handle { cursor: grab }
 
 nav { display: flex; gap: 6px }
 
-.dish { display: grid; justify-items: center; gap: 2px; padding: 0 }
+.dish { display: grid; justify-items: center; gap: 0; padding: 0; background: none; line-height: 1 }
 
 .dish b {
   display: grid;

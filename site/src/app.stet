@@ -6,6 +6,7 @@ import ./game
 import ./menu { Dish }
 import ./panel { Panel }
 import ./stage { Stage }
+import ./stars { StarRow, WinSign }
 
 view Page() {
   <div class="page dark">
@@ -14,7 +15,13 @@ view Page() {
       <Menu/>
     </header>
     <main>
-      <section class="road"><Stage/><Controls/></section>
+      <section class="road">
+        <Stage/>
+        if game.phase == :weighing and game.round.is_won() {
+          <WinSign earned={game.round.stars()}/>
+        }
+        <Controls/>
+      </section>
       <Panel/>
     </main>
     <toasts.ToastList/>
@@ -28,10 +35,13 @@ view Menu() {
       <button
         class="plain dish dish-{dish.tool().name}"
         aria-label="Lunch {dish.number()}: {dish.title}"
+        aria-describedby="stars-{dish.name}"
+        data-tip={dish.title}
         aria-current={dish == game.order.dish}
         on.click={game.serve(dish)}
       >
         <b>"{dish.number()}"</b>
+        <span id="stars-{dish.name}"><StarRow earned={game.record.stars_for(dish)}/></span>
       </button>
     }
   </nav>

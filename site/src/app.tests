@@ -1,4 +1,5 @@
-import test_tabs { css, open_tab }
+import test_tabs { BrowserTab, css, open_tab }
+import ./helpers { aim_at_answer, cut_and_wait, open_lunch }
 
 with test_tabs
 
@@ -23,4 +24,39 @@ test "a damaged link serves the first lunch" {
     each("/?lunch=soup&seed=1", "/?lunch=club", "/?lunch=club&seed=99999999999999999999")
   )
   expect tab.texts(css("h2")) == ["Cheese on toast"]
+}
+
+fn win_toast(tab: BrowserTab) {
+  aim_at_answer(tab, :toast)
+  tab.click("Cut and weigh")
+}
+
+test "stars outlast a reload, which serves the first dish that hasn't been won" {
+  tab = open_lunch(:toast)
+  cut_and_wait(tab)
+  win_toast(tab)
+  expect tab.name_of(css(".win-sign .stars")) == "2 stars"
+
+  tab.visit("/")
+  expect tab.texts(css("h2")) == ["Cheese sandwich"]
+  expect tab.name_of(css("#stars-toast .stars")) == "2 stars"
+  expect tab.name_of(css("#stars-sandwich .stars")) == "0 stars"
+}
+
+test "a poorer win in another tab takes no stars away" {
+  (slow, quick) = (open_lunch(:toast), open_lunch(:toast))
+  cut_and_wait(slow)
+  win_toast(quick)
+  win_toast(slow)
+  expect slow.name_of(css(".win-sign .stars")) == "2 stars"
+  for tab in [slow, quick] { expect tab.name_of(css("#stars-toast .stars")) == "3 stars" }
+}
+
+test "the game goes on if the saved record is damaged and storage is full" {
+  tab = open_lunch(:toast)
+  tab.store(:local, "record", `{"stars":{"toast":99}}`)
+  tab.set_storage_full(true)
+  expect tab.name_of(css("#stars-toast .stars")) == "0 stars"
+  win_toast(tab)
+  expect tab.name_of(css(".win-sign .stars")) == "3 stars"
 }

@@ -1,9 +1,11 @@
 // The lunch that's on the road, and what's happening to it.
 import router
+import storage
 import ./aim { Grip }
 import ./kitchen
 import ./menu { Dish }
 import ./order { Order, seed_count }
+import ./record { Record }
 import ./round { Round }
 import ./scales { weigh }
 import ./vector { Vector }
@@ -13,7 +15,10 @@ pub type Phase = rolling | aiming | weighing | sweeping | finished
 // The pointer that pressed last has the tool.
 type Hold { pointer: Int, grip: Grip }
 
-pub var order = linked_order() else fresh_order(:toast)
+live saved = storage.slot("record", Record {})
+pub live record = @saved.value
+
+pub var order = linked_order() else fresh_order(@record.first_unwon() else :toast)
 pub var serving = kitchen.serve(@order.dish, @order.seed)
 pub var round = Round(@serving.lunch)
 pub var cut = @round.tool().resting_cut()
@@ -121,7 +126,10 @@ pub fn adjust(setting: Int) {
 pub live can_cut = @phase == :aiming and @round.attempts.last()?.cut != @cut
 
 pub fn make_cut() {
-  if @can_cut and @round.make_cut(@cut) { enter(:weighing) }
+  if not @can_cut or not @round.make_cut(@cut) { return }
+  enter(:weighing)
+  (dish, stars) = (@order.dish, @round.stars())
+  if stars > 0 { @saved.change(it => it.award(dish, stars)) }
 }
 
 // Starting the sweep gives up any cuts that are left.

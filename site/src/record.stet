@@ -1,0 +1,21 @@
+// The player's best result for each dish, which the browser keeps.
+import json { Json }
+import ./menu { Dish }
+import ./round { Stars }
+
+// Dishes are saved by name, so that the menu can be reordered.
+pub data Record { stars: Map<Text, Stars> = Map() }
+pub Record is Json
+
+pub fn Record.stars_for(self, dish: Dish) -> Stars { @stars.get(dish.name) else 0 }
+
+pub fn Record.award(edit self, dish: Dish, earned: Stars) {
+  claim @stars_for(dish) == max(earned, old @stars_for(dish))
+
+  // No star is ever taken away.
+  claim every other: Dish { @stars_for(other) >= (old self).stars_for(other) }
+
+  @stars[dish.name] = max(earned, @stars_for(dish))
+}
+
+pub fn Record.first_unwon(self) -> Dish? { Dish.all.first_where(dish => @stars_for(dish) == 0) }

@@ -1,0 +1,13 @@
+// Stars, for the menu and for the sign that goes up after a win.
+import ./round { Stars, most_stars }
+
+pub view StarRow(earned: Stars) {
+  <span class="stars" role="img" aria-label={earned.with_noun("star")}>
+    <span class="earned">{"★".repeat(earned)}</span>
+    {"★".repeat(most_stars - earned)}
+  </span>
+}
+
+pub view WinSign(earned: Stars) {
+  <div class="win-sign">"Fair shares" <StarRow earned={earned}/></div>
+}
