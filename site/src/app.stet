@@ -3,15 +3,18 @@ import widgets/toasts
 import widgets/tooltips
 import ./controls { Controls }
 import ./game
+import ./help { Help }
+import ./keys
 import ./menu { Dish }
 import ./panel { Panel }
 import ./stage { Stage }
 import ./stars { StarRow, WinSign }
 
 view Page() {
-  <div class="page dark">
+  <div class="page dark" on.keydown={keys.press(event)}>
     <header>
       <h1>"Split the Flattened Lunch"</h1>
+      <Help/>
       <Menu/>
     </header>
     <main>

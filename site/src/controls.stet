@@ -58,7 +58,8 @@ view MainButton() {
 view Slider() {
   live setting = aim.setting(game.cut)
 
-  <div class="slider">
+  // While it has the focus, the arrows work the slider and don't move the cut.
+  <div class="slider" on.keydown={if event.key.starts_with("Arrow") { event.stop_propagation() }}>
     match game.round.tool() {
       :knife => {
         "Angle"

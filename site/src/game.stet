@@ -118,6 +118,10 @@ pub fn let_go(pointer: Int) {
   if @hold?.pointer == pointer { @hold = none }
 }
 
+pub fn nudge(step: Vector) {
+  if @phase == :aiming { @cut = aim.moved(@cut, step) }
+}
+
 pub fn adjust(setting: Int) {
   if @phase == :aiming { @cut = aim.with_setting(@cut, setting) }
 }

@@ -1,0 +1,46 @@
+import test_tabs { css, wait }
+import ./cut { Line, Point, Ring }
+import ./helpers { counted_shares, open_lunch, point_on_road, shown_shares }
+
+with test_tabs
+
+test "the keys move the cutter, resize it and cut, and repeat while they're held" {
+  tab = open_lunch(:pickled)
+  for key in ["left", "left", "right", "up", "down", "down", "down", "q"] { tab.press(key) }
+
+  tab.key_down("e")
+  for _ in 0..3 { tab.key_repeat("e") }
+
+  tab.key_up("e")
+  tab.press("c")
+  ring = Ring { center: Point { x: 4370, y: 3360 }, radius: 1530 }
+  expect shown_shares(tab) == counted_shares(:pickled, :ring(ring))
+}
+
+test "a focused slider keeps its arrows, and the other keys still work" {
+  tab = open_lunch(:toast)
+  tab.press_in("Angle", "right")
+  tab.press("e")
+  expect tab.value("Angle") == "92"
+}
+
+test "a cut in the middle of a drag ends the drag" {
+  tab = open_lunch(:toast)
+  point_on_road(tab, 100.0, 100.0)
+  tab.pointer_down()
+  tab.press("c")
+  wait(2s)
+  point_on_road(tab, 200.0, 100.0)
+  tab.pointer_up()
+  line = Line { pivot: Point { x: 4400, y: 0 }, dx: 0, dy: 1 }
+  expect shown_shares(tab) == counted_shares(:toast, :line(line))
+  expect tab.is_disabled("Cut and weigh")
+}
+
+test "no cut is made behind the help" {
+  tab = open_lunch(:toast)
+  tab.click("How to play")
+  tab.press("c")
+  tab.click("Back to lunch")
+  expect tab.count(css(".attempts .made")) == 0
+}
