@@ -28,7 +28,7 @@ body::before {
 /* The road is as large as it can be while all of it fits in the window. */
 .page {
   --panel-width: 350px;
-  max-width: max(860px, calc((100dvh - 164px) * 4 / 3 + var(--panel-width) + 48px));
+  max-width: max(1010px, calc((100dvh - 164px) * 4 / 3 + var(--panel-width) + 48px));
   margin: 0 auto;
   padding: 0 16px 16px;
   background: none;
@@ -41,6 +41,8 @@ body::before {
   gap: 8px 12px;
   min-height: 80px;
 }
+
+dialog h2:focus { outline: none }
 
 h1 {
   margin: 0 auto 0 0;
@@ -63,7 +65,7 @@ main {
   gap: 16px;
 }
 
-.road { position: relative }
+.road { position: relative; container-type: inline-size }
 
 canvas {
   display: block;
@@ -112,19 +114,30 @@ nav { display: flex; gap: 6px }
 .panel h2 { font-family: var(--font-heading); font-size: 1.6rem; font-weight: 700 }
 .panel hgroup p { margin: 0; font-size: 0.75rem; letter-spacing: 0.1em; text-transform: uppercase }
 
-.commentary { min-height: 6.6rem }
+.commentary { min-height: 7rem }
 .commentary h3 { margin: 0; font-size: 1.15rem; font-weight: 700 }
 .commentary p { margin: 4px 0 0; font-size: 0.93rem; line-height: 1.35 }
 .commentary .won { color: var(--fair) }
 .hint { color: var(--muted-foreground) }
 
+.scales { display: grid; gap: 8px; padding-top: 12px; border-top: 1px solid #3a3d44 }
+
+.tips {
+  margin: auto 0 0;
+  padding: 10px 10px 10px 26px;
+  border-radius: 8px;
+  background: var(--ink);
+  color: var(--muted-foreground);
+  font-size: 0.87rem;
+}
+
 /* The controls under the road. */
 
 .controls { display: flex; flex-wrap: wrap; align-items: center; gap: 10px; margin-top: 12px }
-.controls button { flex: 1 0 8.5em; min-height: 46px }
-.controls .primary { flex-basis: 9.5em; background: var(--sign); color: var(--ink); font-size: 1.05rem; font-weight: 700 }
+.controls button { flex: 1 0 7.5em; padding-inline: 6px; min-height: 46px }
+.controls .primary { flex-basis: 9em; background: var(--sign); color: var(--ink); font-size: 1.05rem; font-weight: 700 }
 
-.attempts { display: flex; flex: 1 0 200px; gap: 4px; margin: 0; padding: 0; list-style: none }
+.attempts { display: flex; flex: 2 0 170px; gap: 4px; margin: 0; padding: 0; list-style: none }
 
 .attempts li {
   display: grid;
@@ -142,6 +155,22 @@ nav { display: flex; gap: 6px }
 .attempts .made { border-style: solid; color: var(--foreground) }
 .attempts .won { border-color: var(--fair); color: var(--fair) }
 
-.slider { display: grid; flex: 9 0 190px; grid-template-columns: auto minmax(0, 1fr) 3.8em; align-items: center; gap: 8px; padding: 0 6px }
+.slider { display: grid; flex: 5 0 170px; grid-template-columns: auto minmax(0, 1fr) 3.8em; align-items: center; gap: 8px; padding: 0 6px }
 .slider input { width: 100% }
 .slider span { text-align: end; font-variant-numeric: tabular-nums; white-space: nowrap }
+
+@container (width < 625px) {
+  .attempts, .slider { flex-basis: max(45%, 240px) }
+}
+
+/* On a phone, the panel goes under the road. */
+@media (max-width: 820px) {
+  .page { padding-inline: 8px }
+  .page > header { padding-block: 10px }
+  nav { flex: 1 0 100%; justify-content: space-between; gap: 0 }
+  main { grid-template-columns: minmax(0, 1fr); gap: 10px }
+  .road { width: 100%; max-width: 110dvh; margin-inline: auto }
+
+  /* Once something has been weighed, the scales come first, where they can be seen with the road. */
+  .panel:not(:has(.unweighed)) .scales { order: -1; margin-bottom: 8px; padding: 0; border: 0 }
+}

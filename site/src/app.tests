@@ -60,3 +60,25 @@ test "the game goes on if the saved record is damaged and storage is full" {
   win_toast(tab)
   expect tab.name_of(css(".win-sign .stars")) == "3 stars"
 }
+
+test "the page fits a phone, and a lunch can be won there" {
+  tab = open_lunch(:pickled)
+  tab.resize(340, 700, pixel_ratio: 3.0)
+  aim_at_answer(tab, :pickled)
+  cut_and_wait(tab)
+  expect tab.count(css(".attempts .won")) == 1
+  expect not tab.overflows_horizontally(css("html"))
+}
+
+test "the main button is in view on a small laptop" {
+  tab = open_lunch(:pickled)
+  tab.resize(1366, 650)
+  button = tab.bounding_box("Cut and weigh")
+  expect button.y + button.height <= 650.0
+}
+
+test "random use never breaks the page" {
+  set_time_limit(180s)
+  tab = open_lunch(:toast)
+  tab.run_random_steps(40)
+}

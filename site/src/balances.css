@@ -1,7 +1,5 @@
 h4 {
   margin: 0;
-  padding-top: 12px;
-  border-top: 1px solid #3a3d44;
   color: var(--muted-foreground);
   font-size: 0.75rem;
   letter-spacing: 0.1em;

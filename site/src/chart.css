@@ -1,6 +1,6 @@
 .chart { margin: auto 0 0 }
-svg { display: block; width: 100%; max-height: 130px }
-figcaption { color: var(--muted-foreground); font-size: 0.8rem }
+svg { display: block; width: 100%; max-height: 14vh; min-height: 80px }
+figcaption { color: var(--muted-foreground); font-size: 0.8rem; text-align: center }
 text { fill: var(--muted-foreground); font-size: 12px }
 
 .paper { fill: var(--ink) }

@@ -13,13 +13,25 @@ pub view Commentary() {
       <h3>"Here's how it's done"</h3>
     } else {
       <h3>{goal(game.round.tool())}</h3>
-      <p>"Mo and Bert each want at least {least_fair_percent}% of every food."</p>
+      <p>
+        "Mo and Bert were going to share this, until the roller came by. "
+        "Each still wants at least {least_fair_percent}% of every food."
+      </p>
     }
-    if game.phase == :aiming {
-      <p class="hint">{hint(game.round.tool(), game.round.attempts.is_empty())}</p>
+    if game.is_done {
+      <p class="hint">{explanation(game.round.tool())}</p>
+    } else if game.round.attempts.size > 0 and not game.round.is_over() {
+      <p class="hint">"Move the cut and try again. You have {game.round.cuts_left()} left."</p>
     }
-    if game.is_done { <p class="hint">{explanation(game.round.tool())}</p> }
   </div>
+}
+
+pub view Tips() {
+  <ul class="tips">
+    <li>"Drag anywhere on the road to move the cut."</li>
+    <li>{other_grip(game.round.tool())}</li>
+    <li>"Where patches overlap, every crumb counts."</li>
+  </ul>
 }
 
 table goal(tool: Tool) -> Str {
@@ -27,10 +39,9 @@ table goal(tool: Tool) -> Str {
   :cutter => "Halve all three with one ring"
 }
 
-table hint(tool: Tool, is_first_cut: Bool) -> Str {
-  :knife  | true  => "Drag anywhere to slide the knife. Drag an outer handle to turn it."
-  :cutter | true  => "Drag anywhere to move the cutter. Drag its rim to resize it."
-  _       | false => "Move the cut and weigh again. A dashed line marks your last try."
+table other_grip(tool: Tool) -> Str {
+  :knife  => "Drag an outer handle to turn it."
+  :cutter => "Drag its rim to resize it."
 }
 
 table explanation(tool: Tool) -> Str {

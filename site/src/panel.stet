@@ -4,7 +4,7 @@ import icons { Icon }
 import widgets/toasts
 import ./balances { Balances }
 import ./chart { Chart }
-import ./commentary { Commentary }
+import ./commentary { Commentary, Tips }
 import ./game
 import ./menu
 
@@ -36,7 +36,7 @@ pub view Panel() {
       </button>
     </header>
     <Commentary/>
-    <Balances/>
-    if game.is_done { <Chart/> }
+    <div class="scales"><Balances/></div>
+    if game.is_done { <Chart/> } else { <Tips/> }
   </section>
 }

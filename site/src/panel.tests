@@ -18,6 +18,7 @@ test "a miss is scored by its worst food, whose seesaw dips on the heavy side" {
   expect shown_shares(tab) == ["Mo: 493", "Bert: 407", "Mo: 393", "Bert: 207"]
   expect tab.texts(css(".food")) == ["Bread 900 crumbs", "Cheese 600 crumbs"]
   expect tab.texts(css("q")) == ["Looks fine to me.", "Bit light on cheese here."]
+  expect tab.is_visible("Move the cut and try again. You have 2 left.")
   expect tab.is_visible("You scored 69, and 92 wins")
   expect tab.is_visible("The cheese was least fair: Mo got 186 more crumbs.")
   expect tab.texts(css(".attempts b")) == ["69", "–", "–"]

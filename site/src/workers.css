@@ -38,3 +38,14 @@ figcaption { grid-area: name; color: var(--own); font: 700 1.2rem var(--font-hea
 .worker-mo .skin { fill: #bd8457 }
 .worker-bert .skin { fill: #f0c09c }
 .features { fill: none; stroke: #2a1a12; stroke-width: 2.6; stroke-linecap: round; stroke-linejoin: round }
+
+/* Where room is short, each remark sits beside its face. */
+@media (max-width: 820px), (max-height: 780px) {
+  .workers { gap: 6px }
+  figure { align-items: center; gap: 0 2px }
+  .worker-mo { grid-template: "face remark" auto "name remark" auto / auto 1fr }
+  .worker-bert { grid-template: "remark face" auto "remark name" auto / 1fr auto }
+  q { padding-inline: 8px; font-size: 0.8rem }
+  svg { width: 44px }
+  figcaption { justify-self: center; font-size: 0.85rem }
+}

@@ -35,7 +35,7 @@ view Portrait(worker: Worker, mood: Mood) {
     if worker == :mo { <path fill="#4a2c1c" d="M20 30Q6 66 26 64H54Q74 66 60 30z"/> }
     <path fill="#f4661b" d="M8 84Q10 63 40 63T72 84z"/>
     <path fill="#e8eaee" d="M22 66l6-2v20h-6zM58 66l-6-2v20h6z"/>
-    <path class="skin" d="M32 60h16v5l-8 8-8-8z"/>
+    <path class="skin" d="M33 60h14v4q-7 6-14 0z"/>
     <ellipse class="skin" cx="40" cy="42" rx="20" ry="22"/>
     <path class="hat" d="M18 29Q18 10 35 8V6h10v2Q62 10 62 29h4v4H14v-4z"/>
     <path class="features" d={eyes(mood)}/>
