@@ -11,6 +11,7 @@ import ./spill
 // The page's answer is well inside the margin, which leaves the player some room around it.
 const least_answer_score = 98
 const most_opening_score = 70
+const clearly_losing_score = 88
 const shortest_sweep = 60
 
 // The sweep is what the page plays once the player has finished.
@@ -28,7 +29,7 @@ pub fn serve(dish: Dish, seed: Int) -> Serving {
     if score(portions, dish.tool().resting_cut()) > most_opening_score { continue }
 
     // Rounding to the road's units leaves some of the search's cuts a crumb out.
-    sweep = search(portions).filter(cut => halves_bread(portions, cut))
+    sweep = last_approach(portions, search(portions)).filter(cut => halves_bread(portions, cut))
     answer = sweep.last() else continue
     if answer.tool() != dish.tool() or not is_worth_watching(portions, sweep) { continue }
     if Lunch.checked(portions, answer) is some(lunch) { return Serving { lunch, sweep } }
@@ -41,6 +42,16 @@ fn search(portions: [Portion]) -> List<Cut> {
     [bread, cheese, pickle] => ring_search.sweep(bread, cheese, pickle)
     else => panic("a lunch has two foods or three")
   }
+}
+
+// A search can wander into the margin and out again, which would look as if it had passed up a fair
+// cut. So this keeps only what comes after that.
+fn last_approach(portions: [Portion], cuts: [Cut]) -> List<Cut> {
+  scores = cuts.map(cut => score(portions, cut))
+  last_loss = scores.find_last_where(points => points <= clearly_losing_score) else return cuts
+  passed_up =
+    scores[..last_loss].find_last_where(points => points >= winning_score) else return cuts
+  cuts[passed_up + 1..]
 }
 
 fn halves_bread(portions: [Portion], cut: Cut) -> Bool {

@@ -12,7 +12,10 @@ test "every dish is served with a sweep that keeps the bread halved and ends at 
     expect percent_off_half(portion, serving.lunch.answer) <= 1.0
   }
 
+  var has_been_fair = false
   for cut in serving.sweep {
+    if has_been_fair { expect score(portions, cut) > 88 }
+    has_been_fair = has_been_fair or score(portions, cut) >= 92
     expect percent_off_half(portions[0], cut) == 0.0
     if portions.size == 3 { expect percent_off_half(portions[1], cut) <= 2.0 }
   }
