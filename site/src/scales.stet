@@ -41,7 +41,7 @@ pub fn Portion.split(self, cut: Cut) -> Split {
 pub fn weigh(portions: [Portion], cut: Cut) -> List<Split> {
   claim result.size == portions.size
   claim every i in 0..portions.size {
-    result[i].food == portions[i].food and result[i].mo + result[i].bert == portions[i].crumbs.size
+    result[i] == portions[i].split(cut) and result[i].mo + result[i].bert == portions[i].crumbs.size
   }
 
   portions.map(portion => portion.split(cut))
@@ -53,6 +53,7 @@ pub fn Split.fraction(self) -> F64 { F64(@mo) / (F64(@mo) + F64(@bert)) }
 // The smaller share as a percentage of a true half. It's rounded down, so that a near miss never
 // reads as a win.
 pub fn Split.score(self) -> Score {
+  claim @mo + @bert == 0 or result == 200 * min(@mo, @bert) / (@mo + @bert)
   claim (result == 100) == (@mo == @bert)
   claim (result >= winning_score) == (100 * min(@mo, @bert) >= 46 * (@mo + @bert))
 

@@ -1,5 +1,5 @@
 import test_tabs { BrowserTab, css, open_tab, wait }
-import ./helpers { canvas, color_on_road, drag_on_road, point_on_road }
+import ./helpers { canvas, color_on_road, drag_on_road, lunch_of, open_lunch, point_on_road }
 
 with test_tabs
 
@@ -70,4 +70,34 @@ test "there's no roller for someone who has asked for less motion" {
   tab.set_reduced_motion(true)
   tab.reload()
   expect tab.is_enabled("Cut and weigh")
+}
+
+fn food_painted_at(tab: BrowserTab, x: F64, y: F64) -> Str {
+  color = color_on_road(tab, x, y)
+  if color.g < 120 { return "road" }
+  if color.b > 150 { "bread" } else if color.r > color.g { "cheese" } else { "pickle" }
+}
+
+test "each food is painted in its own color, just where its crumbs are weighed" {
+  (tab, portions) = (open_lunch(:club), lunch_of(:club).portions)
+  for portion in portions {
+    others = portions.filter(other => other.food != portion.food).flat_map(other => other.crumbs)
+    alone =
+      portion.crumbs.filter(crumb => others.all(other => other.squared_distance(crumb) > 2500))
+
+    // The last crumbs are the outermost, so a picture that had slipped would miss them.
+    for crumb in alone[alone.size - 4..] {
+      expect food_painted_at(tab, F64(crumb.x) / 10.0, F64(crumb.y) / 10.0) == portion.food.name
+    }
+  }
+}
+
+test "a new lunch replaces the old one's picture" {
+  tab = open_lunch(:club)
+  crumb = lunch_of(:club).portions[2].crumbs[0]
+  (x, y) = (F64(crumb.x) / 10.0, F64(crumb.y) / 10.0)
+  expect food_painted_at(tab, x, y) == "pickle"
+  tab.click("Lunch 1: Cheese on toast")
+  tab.click(canvas)
+  expect food_painted_at(tab, x, y) != "pickle"
 }
