@@ -1,6 +1,6 @@
 // The row of controls under the road.
 import ./aim
-import ./cut { largest_radius, smallest_radius }
+import ./cut { largest_radius, smallest_radius, units_per_millimeter }
 import ./game
 import ./round { cuts_allowed }
 import ./scales { winning_score }
@@ -38,12 +38,21 @@ view AnswerButton() {
   </button>
 }
 
+fn press_main_button(event: PointerEvent) {
+  if game.is_done {
+    game.serve(game.next_dish)
+  } else if event.click_count < 2 {
+    // The second half of a double click on "Next lunch" mustn't cut the new one.
+    game.make_cut()
+  }
+}
+
 // This stays one element, and is never truly disabled, so that it keeps the keyboard's focus.
 view MainButton() {
   <button
     class="primary"
     aria-disabled={not game.can_cut and not game.is_done}
-    on.click={if game.is_done { game.serve(game.next_dish) } else { game.make_cut() }}
+    on.click={press_main_button(event)}
   >
     if not game.is_done {
       "Cut and weigh"
@@ -79,8 +88,8 @@ view Slider() {
         <input
           type="range"
           aria-label="Radius"
-          min={smallest_radius / 10}
-          max={largest_radius / 10}
+          min={smallest_radius / units_per_millimeter}
+          max={largest_radius / units_per_millimeter}
           disabled={game.phase != :aiming}
           value={@setting}
           on.input={game.adjust(value)}

@@ -2,7 +2,7 @@
 // never any doubt about which side of a cut a crumb is on.
 must not panic
 
-// Lengths are in tenths of a millimeter.
+pub const units_per_millimeter = 10
 pub const road_width = 8800
 pub const road_height = 6600
 pub const smallest_radius = 500

@@ -63,3 +63,11 @@ test "after three misses, the same dish is offered again" {
   expect tab.texts(css("h2")) == ["Cheese sandwich"]
   expect tab.texts(css(".attempts b")) == ["–", "–", "–"]
 }
+
+test "a double click for a new lunch doesn't cut it, even with no roller in the way" {
+  tab = open_lunch(:toast)
+  tab.set_reduced_motion(true)
+  tab.click("Show answer")
+  tab.double_click("Another helping")
+  expect tab.texts(css(".attempts b")) == ["–", "–", "–"] and tab.is_enabled("Cut and weigh")
+}

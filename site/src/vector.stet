@@ -2,7 +2,7 @@
 import sorted
 import ./cut { Line, Point, Ring, largest_radius, longest_step, smallest_radius }
 
-const units_per_millimeter = 10.0
+const units_per_millimeter = F64(cut.units_per_millimeter)
 
 // y points down the screen, so angles go clockwise.
 pub data Vector { x: F64 = 0.0, y: F64 = 0.0 }
