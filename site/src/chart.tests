@@ -30,6 +30,13 @@ test "the sweep keeps the bread halved, and stops at the lunch's checked answer"
     expect curve(tab, portion.food.name).last() == "280.0,{(100.0 - percent).to_fixed(1)}"
   }
 
+  scores = lunch.portions.map(portion => {
+    (mo, total) = (counted_for_mo(portion, lunch.answer), portion.crumbs.size)
+    200 * min(mo, total - mo) / total
+  })
+
+  expect tab.texts(css("h4")) == ["The green cut scores {scores.sorted()[0]}"]
+
   center = lunch.answer.center()
   edge = center.x + (if lunch.answer is :ring(ring) { Int(ring.radius) } else { 0 })
   mint = TestColor { r: 0x4b, g: 0xe3, b: 0xac, a: 255 }
@@ -47,6 +54,7 @@ test "the sweep follows a win by itself, and can be skipped and watched again" {
   expect shown_shares(tab) == counted_shares(:sandwich, lunch_of(:sandwich).answer)
 
   tab.click("Watch again")
+  expect tab.texts(css("h4")) == ["Searching for a fair cut…"]
   expect curve(tab, "bread") == ["0.0,50.0"]
   mo = shown_shares(tab)[2].strip_prefix("Mo: ")?.to_float() else panic("no count")
   expect mo > 324.0 and curve(tab, "cheese") == ["0.0,{(100.0 - mo / 6.0).to_fixed(1)}"]

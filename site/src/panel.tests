@@ -71,3 +71,16 @@ test "a double click for a new lunch doesn't cut it, even with no roller in the 
   tab.double_click("Another helping")
   expect tab.texts(css(".attempts b")) == ["–", "–", "–"] and tab.is_enabled("Cut and weigh")
 }
+
+test "the scales, the verdict and the dashed line all follow the latest cut" {
+  tab = open_lunch(:sandwich)
+  for angle in ["0", "90"] {
+    tab.type("Angle", angle)
+    cut_and_wait(tab)
+  }
+
+  tab.type("Angle", "45")
+  expect shown_shares(tab) == ["Mo: 493", "Bert: 407", "Mo: 393", "Bert: 207"]
+  expect tab.is_visible("You scored 69, and 92 wins")
+  expect [604.0, 608.0, 612.0, 616.0].any(y => helpers.color_on_road(tab, 440.0, y).b > 180)
+}

@@ -101,3 +101,8 @@ test "a new lunch replaces the old one's picture" {
   tab.click(canvas)
   expect food_painted_at(tab, x, y) != "pickle"
 }
+
+test "each name tag is on its own worker's side" {
+  tab = open_lunch(:toast)
+  expect color_on_road(tab, 407.0, 32.0).b == 255 and color_on_road(tab, 473.0, 32.0).r == 255
+}
