@@ -159,8 +159,17 @@ nav { display: flex; gap: 6px }
 .slider input { width: 100% }
 .slider span { text-align: end; font-variant-numeric: tabular-nums; white-space: nowrap }
 
+@container (625px <= width < 760px) {
+  .slider { grid-template-columns: 1fr auto; gap: 0; line-height: 1.1 }
+  .slider input { grid-area: 2 / 1 / auto / -1 }
+}
+
 @container (width < 625px) {
-  .attempts, .slider { flex-basis: max(45%, 240px) }
+  .attempts, .slider { flex-basis: 45% }
+}
+
+@container (width < 460px) {
+  .attempts, .slider { flex-basis: 100% }
 }
 
 /* On a phone, the panel goes under the road. */
