@@ -55,6 +55,11 @@ fn last_approach(portions: [Portion], cuts: [Cut]) -> List<Cut> {
 }
 
 fn halves_bread(portions: [Portion], cut: Cut) -> Bool {
+  claim result
+    == (portions.size > 0
+      and portions[0].food == :bread
+      and 2 * portions[0].crumbs.count(crumb => cut.owner(crumb) == :mo) == portions[0].crumbs.size)
+
   first = portions.first() else return false
   split = first.split(cut)
   split.food == :bread and split.mo == split.bert
