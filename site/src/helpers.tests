@@ -50,9 +50,11 @@ pub const seed = 7
 
 pub fn lunch_of(dish: Dish) -> Lunch { kitchen.serve(dish, seed).lunch }
 
+pub fn open_lunch(dish: Dish) -> BrowserTab { open_link("/?lunch={dish.name}&seed={seed}") }
+
 // Opens the page at a known lunch, ready for the first cut.
-pub fn open_lunch(dish: Dish) -> BrowserTab {
-  tab = open_tab("/?lunch={dish.name}&seed={seed}")
+pub fn open_link(link: Str) -> BrowserTab {
+  tab = open_tab(link)
   tab.set_frame_rate(10)
   tab.click(canvas)
   tab

@@ -1,0 +1,72 @@
+import test_tabs { BrowserTab, css }
+import ./helpers { open_link, shown_shares }
+
+with test_tabs
+
+// Leaves the tool's center where it lies, sets its angle or radius, and cuts.
+fn after_cut(link: Str, setting: Int) -> BrowserTab {
+  tab = open_link(link)
+  tab.type(css(".slider input"), "{setting}")
+  tab.click("Cut and weigh")
+  tab
+}
+
+fn remarks(tab: BrowserTab) -> List<Text> { tab.texts(css("q")) }
+
+test "no pickle at all is worse than a little bread" {
+  tab = after_cut("/?lunch=club&seed=5", 150)
+  expect shown_shares(tab) == ["Mo: 3", "Bert: 897", "Mo: 120", "Bert: 480", "Mo: 0", "Bert: 300"]
+  expect tab.is_visible("You scored 0, and 92 wins")
+  expect tab.is_visible("The pickle was least fair: Bert got 300 more crumbs.")
+  expect remarks(tab) == ["I brought that pickle!", "No complaints here."]
+}
+
+test "the worker who's named is the one who got more of the least fair food" {
+  tab = after_cut("/?lunch=sandwich&seed=1", 38)
+  expect shown_shares(tab) == ["Mo: 568", "Bert: 332", "Mo: 219", "Bert: 381"]
+  expect tab.is_visible("You scored 73, and 92 wins")
+  expect tab.is_visible("The cheese was least fair: Bert got 162 more crumbs.")
+  expect remarks(tab) == ["Oi, that's my cheese!", "Call that half the bread?"]
+}
+
+test "the slightest difference decides both the complaint and the verdict" {
+  tab = after_cut("/?lunch=sandwich&seed=10", 37)
+  expect shown_shares(tab) == ["Mo: 371", "Bert: 529", "Mo: 247", "Bert: 353"]
+  expect tab.is_visible("You scored 82, and 92 wins")
+  expect remarks(tab) == ["Oi, that's my cheese!", "No complaints here."]
+  expect tab.is_visible("The cheese was least fair: Bert got 106 more crumbs.")
+}
+
+test "a win names its least fair food too, and nobody complains" {
+  tab = after_cut("/?lunch=toast&seed=9", 33)
+  expect shown_shares(tab) == ["Mo: 451", "Bert: 449", "Mo: 297", "Bert: 303"]
+  expect tab.is_visible("Fair shares! You scored 99")
+  expect tab.is_visible("The cheese was least fair: Bert got 6 more crumbs.")
+  expect remarks(tab) == ["Can't say fairer than that.", "Lovely. Bit gritty."]
+}
+
+test "a worker complains about their own worst food, even if another was least fair" {
+  tab = after_cut("/?lunch=pickled&seed=14", 254)
+  expect shown_shares(tab)
+    == ["Mo: 553", "Bert: 347", "Mo: 385", "Bert: 215", "Mo: 107", "Bert: 193"]
+  expect tab.is_visible("You scored 71, and 92 wins")
+  expect tab.is_visible("The pickle was least fair: Bert got 86 more crumbs.")
+  expect remarks(tab) == ["I brought that pickle!", "Bit light on cheese here."]
+}
+
+test "on an exact tie, bread comes before cheese" {
+  tab = after_cut("/?lunch=sandwich&seed=16", 103)
+  expect shown_shares(tab) == ["Mo: 534", "Bert: 366", "Mo: 244", "Bert: 356"]
+  expect tab.is_visible("You scored 81, and 92 wins")
+  expect tab.is_visible("The bread was least fair: Mo got 168 more crumbs.")
+  expect remarks(tab) == ["Oi, that's my cheese!", "Call that half the bread?"]
+}
+
+test "on an exact tie, cheese comes before pickle" {
+  tab = after_cut("/?lunch=club&seed=18", 276)
+  expect shown_shares(tab)
+    == ["Mo: 401", "Bert: 499", "Mo: 214", "Bert: 386", "Mo: 193", "Bert: 107"]
+  expect tab.is_visible("You scored 71, and 92 wins")
+  expect tab.is_visible("The cheese was least fair: Bert got 172 more crumbs.")
+  expect remarks(tab) == ["Oi, that's my cheese!", "Where's my pickle gone?"]
+}
