@@ -1,16 +1,37 @@
 // How each worker takes what's on the scales.
 import ./cut { Worker }
-import ./scales { Food, Split, winning_score }
+import ./scales { Food, Part, Split, winning_score }
 
 pub type Mood = hungry | pleased | smug | short_of(Food)
 
 pub fn mood_of(worker: Worker, splits: [Split]) -> Mood {
+  // A worker complains exactly when they have under 46% of something.
+  claim (result is :short_of(_)) == any split in splits {
+    split.part_for(worker).is_under(Part { crumbs: 46, out_of: 100 })
+  }
+
+  // They never complain about one food while having a smaller part of another.
+  claim if result is :short_of(food) {
+    any split in splits { split.food == food and got_least_of(worker, split, splits) }
+  }
+
+  // A tie goes to the food that comes first.
+  claim if result is :short_of(food) {
+    every split in splits {
+      if got_least_of(worker, split, splits) { Int(food) <= Int(split.food) }
+    }
+  }
+
   if splits.is_empty() { return :hungry }
   unfair = splits.filter(split => split.score() < winning_score)
   if unfair.is_empty() { return :pleased }
   losses = unfair.filter(split => (split.mo < split.bert) == (worker == :mo))
   worst = losses.min_by(split => split.score()) else return :smug
   :short_of(worst.food)
+}
+
+spec fn got_least_of(worker: Worker, split: Split, splits: [Split]) -> Bool {
+  every other in splits { not other.part_for(worker).is_under(split.part_for(worker)) }
 }
 
 pub table remark(worker: Worker, mood: Mood) -> Str {

@@ -1,5 +1,5 @@
 // Weighing the two sides of a cut, and scoring it.
-import ./cut { Cut, Point }
+import ./cut { Cut, Point, Worker }
 
 // A cut wins if it leaves each worker at least this much of every food.
 pub const least_fair_percent = 46
@@ -79,4 +79,21 @@ pub spec fn leaves_nobody_short(portions: [Portion], cut: Cut) -> Bool {
     100 * portion.crumbs.count(crumb => cut.owner(crumb) == :mo) >= 46 * portion.crumbs.size
       and 100 * portion.crumbs.count(crumb => cut.owner(crumb) == :bert) >= 46 * portion.crumbs.size
   }
+}
+
+// How much of a food someone got, as a fraction that's never rounded.
+pub spec data Part { crumbs: Int, out_of: Int }
+
+pub spec fn Part.is_under(self, other: Part) -> Bool {
+  @crumbs * other.out_of < other.crumbs * @out_of
+}
+
+// A food with no crumbs counts as halved, as it does in the score.
+pub spec fn Split.part_for(self, worker: Worker) -> Part {
+  if @mo + @bert == 0 { return Part { crumbs: 1, out_of: 2 } }
+  Part { crumbs: if worker == :mo { @mo } else { @bert }, out_of: @mo + @bert }
+}
+
+pub spec fn Split.smaller_part(self) -> Part {
+  @part_for(if @mo < @bert { :mo } else { :bert })
 }
