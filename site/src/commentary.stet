@@ -2,13 +2,13 @@
 import ./cut { Tool, Worker }
 import ./game
 import ./round { Attempt }
-import ./scales { Split, least_fair_percent, winning_score }
+import ./scales { Split, least_fair, least_fair_percent, winning_score }
 
 pub view Commentary() {
   <div class="commentary" role="status">
     if game.round.attempts.last() is some(attempt) {
       <h3 class.won={game.round.is_won()}>{headline(attempt)}</h3>
-      if attempt.least_fair() is some(split) { <p>{complaint(split)}</p> }
+      if least_fair(attempt.splits) is some(split) { <p>{complaint(split)}</p> }
     } else if game.is_done {
       <h3>"Here's how it's done"</h3>
     } else {

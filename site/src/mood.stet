@@ -1,6 +1,6 @@
 // How each worker takes what's on the scales.
 import ./cut { Worker }
-import ./scales { Food, Part, Split, winning_score }
+import ./scales { Food, Part, Split, least_fair, winning_score }
 
 pub type Mood = hungry | pleased | smug | short_of(Food)
 
@@ -26,7 +26,18 @@ pub fn mood_of(worker: Worker, splits: [Split]) -> Mood {
   unfair = splits.filter(split => split.score() < winning_score)
   if unfair.is_empty() { return :pleased }
   losses = unfair.filter(split => (split.mo < split.bert) == (worker == :mo))
-  worst = losses.min_by(split => split.score()) else return :smug
+  worst = least_fair(losses) else return :smug
+  prove every other in splits {
+    not other.part_for(worker).is_under(worst.part_for(worker))
+      and (losses.has(other) or worst.part_for(worker).is_under(other.part_for(worker)))
+  } by {
+    scales.parts_are_ordered(
+      worst.part_for(worker),
+      Part { crumbs: 46, out_of: 100 },
+      other.part_for(worker),
+    )
+  }
+
   :short_of(worst.food)
 }
 

@@ -1,32 +1,13 @@
 // The player's tries at one lunch.
 import ./cut { Cut, Tool }
 import ./lunch { Lunch }
-import ./scales { Score, Split, leaves_nobody_short, weigh, winning_score }
+import ./scales { Score, Split, least_fair, leaves_nobody_short, weigh, winning_score }
 
 pub const most_stars = 3
 
 pub type Stars = Int where 0 <= it <= most_stars
 
 pub data Attempt { cut: Cut, splits: List<Split>, score: Score }
-
-// The food that the page calls least fair.
-pub fn Attempt.least_fair(self) -> Split? {
-  claim if result is some(named) { @splits.has(named) } else { @splits.is_empty() }
-
-  // No food is divided less fairly than the one that's named.
-  claim if result is some(named) {
-    every other in @splits { not other.smaller_part().is_under(named.smaller_part()) }
-  }
-
-  // A tie goes to the food that comes first.
-  claim if result is some(named) {
-    every other in @splits {
-      if Int(other.food) < Int(named.food) { named.smaller_part().is_under(other.smaller_part()) }
-    }
-  }
-
-  @splits.min_by(split => split.score())
-}
 
 // Three foods are much harder to judge than two.
 pub table cuts_allowed(tool: Tool) -> Size {
@@ -43,7 +24,7 @@ pub type Round { pub readonly lunch: Lunch, pub readonly attempts: List<Attempt>
   }
   // A cut's score is that of the food that the page calls least fair.
   claim every attempt in @attempts {
-    if attempt.least_fair() is some(named) { attempt.score == named.score() }
+    if least_fair(attempt.splits) is some(named) { attempt.score == named.score() }
   }
   // Nothing comes after a winning cut, so a win can't be lost.
   claim every i in 1..@attempts.size { @attempts[i - 1].score < winning_score }

@@ -24,7 +24,7 @@ test "a lunch isn't served if its answer only halves one food" {
 
 test "a miss names the food that was least fairly divided" {
   round = played([fair_to_bread])
-  expect round.attempts[0].least_fair() == Split { food: :cheese, mo: 0, bert: 2 }
+  expect least_fair(round.attempts[0].splits) == Split { food: :cheese, mo: 0, bert: 2 }
   expect round.cuts_left() == 2 and not round.is_over()
 }
 

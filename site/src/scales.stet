@@ -61,6 +61,58 @@ pub fn Split.score(self) -> Score {
   200 * Int(min(@mo, @bert)) / (Int(@mo) + @bert)
 }
 
+// Foods with the same score can still differ, so this compares the fractions without dividing.
+fn Split.is_less_fair_than(self, other: Split) -> Bool {
+  claim result == @smaller_part().is_under(other.smaller_part())
+
+  // This covers a food with no crumbs, which has no fraction.
+  if other.mo == other.bert { return @mo != @bert }
+  min(@mo, @bert) * (Int(other.mo) + other.bert) < min(other.mo, other.bert) * (Int(@mo) + @bert)
+}
+
+// The food that gets the blame.
+pub fn least_fair(splits: [Split]) -> Split? {
+  claim if result is some(named) { splits.has(named) } else { splits.is_empty() }
+
+  // No food is divided less fairly than the one that's named.
+  claim if result is some(named) {
+    every other in splits { not other.smaller_part().is_under(named.smaller_part()) }
+  }
+
+  // A tie goes to the food that comes first.
+  claim if result is some(named) {
+    every other in splits {
+      if Int(other.food) < Int(named.food) { named.smaller_part().is_under(other.smaller_part()) }
+    }
+  }
+
+  claim if result is some(named) {
+    every other in splits { named.score() <= other.score() }
+  }
+
+  var worst = try splits.first()
+  for at, split in splits {
+    invariant splits.has(worst)
+    invariant every seen in splits[..at] { worst.takes_blame_over(seen) }
+
+    if worst.is_less_fair_than(split) { continue }
+    if split.is_less_fair_than(worst) or Int(split.food) < Int(worst.food) {
+      prove split.takes_blame_over(worst)
+      prove every seen in splits[..at] { split.takes_blame_over(seen) } by {
+        parts_are_ordered(split.smaller_part(), worst.smaller_part(), seen.smaller_part())
+      }
+
+      worst = split
+    }
+  }
+
+  prove every other in splits { worst.score() <= other.score() } by {
+    score_follows_part(worst, other)
+  }
+
+  worst
+}
+
 // A cut is scored by its least fairly divided food.
 pub fn score(portions: [Portion], cut: Cut) -> Score {
   claim every portion in portions { result <= portion.split(cut).score() }
@@ -96,4 +148,27 @@ pub spec fn Split.part_for(self, worker: Worker) -> Part {
 
 pub spec fn Split.smaller_part(self) -> Part {
   @part_for(if @mo < @bert { :mo } else { :bert })
+}
+
+spec fn Split.takes_blame_over(self, other: Split) -> Bool {
+  not other.smaller_part().is_under(@smaller_part())
+    and (Int(@food) <= Int(other.food) or @smaller_part().is_under(other.smaller_part()))
+}
+
+pub proof fn parts_are_ordered(low: Part, middle: Part, high: Part) {
+  require low.out_of > 0 and middle.out_of > 0 and high.out_of > 0
+  claim if not middle.is_under(low) and not high.is_under(middle) {
+    not high.is_under(low) and low.is_under(high) == (low.is_under(middle) or middle.is_under(high))
+  }
+}
+
+proof fn score_follows_part(worse: Split, better: Split) {
+  require not better.smaller_part().is_under(worse.smaller_part())
+  claim worse.score() <= better.score()
+
+  // A score is the smaller part, rounded down to 200ths.
+  rounded = Part { crumbs: worse.score(), out_of: 200 }
+  prove not worse.smaller_part().is_under(rounded)
+  parts_are_ordered(rounded, worse.smaller_part(), better.smaller_part())
+  prove not better.smaller_part().is_under(rounded)
 }

@@ -25,3 +25,13 @@ test "the edge of the margin wins, and one crumb past it doesn't" {
   expect score([heaps(:bread, 460, 540)], down_the_middle) == winning_score
   expect score([heaps(:bread, 541, 459)], down_the_middle) == winning_score - 1
 }
+
+test "an exact tie goes by the food, whatever order they were weighed in" {
+  portions = [heaps(:pickle, 1, 2), heaps(:bread, 6, 3), heaps(:cheese, 2, 4)]
+  expect least_fair(weigh(portions, down_the_middle))?.food == :bread
+}
+
+test "a food with no crumbs doesn't hide one that's unevenly divided" {
+  portions = [heaps(:bread, 0, 0), heaps(:cheese, 299, 301)]
+  expect least_fair(weigh(portions, down_the_middle))?.food == :cheese
+}
