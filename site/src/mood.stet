@@ -6,9 +6,8 @@ pub type Mood = hungry | pleased | smug | short_of(Food)
 
 pub fn mood_of(worker: Worker, splits: [Split]) -> Mood {
   // A worker complains exactly when they have under 46% of something.
-  claim (result is :short_of(_)) == any split in splits {
-    split.part_for(worker).is_under(Part { crumbs: 46, out_of: 100 })
-  }
+  claim (result is :short_of(_))
+    == any split in splits { split.part_for(worker).is_under(enough()) }
 
   // They never complain about one food while having a smaller part of another.
   claim if result is :short_of(food) {
@@ -27,19 +26,19 @@ pub fn mood_of(worker: Worker, splits: [Split]) -> Mood {
   if unfair.is_empty() { return :pleased }
   losses = unfair.filter(split => (split.mo < split.bert) == (worker == :mo))
   worst = least_fair(losses) else return :smug
+
+  // Any food that isn't one of the losses leaves the worker at least 46%.
   prove every other in splits {
     not other.part_for(worker).is_under(worst.part_for(worker))
       and (losses.has(other) or worst.part_for(worker).is_under(other.part_for(worker)))
   } by {
-    scales.parts_are_ordered(
-      worst.part_for(worker),
-      Part { crumbs: 46, out_of: 100 },
-      other.part_for(worker),
-    )
+    scales.parts_are_ordered(worst.part_for(worker), enough(), other.part_for(worker))
   }
 
   :short_of(worst.food)
 }
+
+spec fn enough() -> Part { Part { crumbs: 46, out_of: 100 } }
 
 spec fn got_least_of(worker: Worker, split: Split, splits: [Split]) -> Bool {
   every other in splits { not other.part_for(worker).is_under(split.part_for(worker)) }

@@ -5,6 +5,7 @@ import ./cut { Cut, Point, Worker }
 pub const least_fair_percent = 46
 pub const winning_score = 2 * least_fair_percent
 
+// When two foods are divided equally unfairly, the earlier one here gets the blame.
 pub table Food | label: Str {
   bread        | "Bread"
   cheese       | "Cheese"
@@ -79,31 +80,24 @@ pub fn least_fair(splits: [Split]) -> Split? {
     every other in splits { not other.smaller_part().is_under(named.smaller_part()) }
   }
 
-  // A tie goes to the food that comes first.
+  // On an exact tie, bread comes before cheese, and cheese before pickle.
   claim if result is some(named) {
     every other in splits {
       if Int(other.food) < Int(named.food) { named.smaller_part().is_under(other.smaller_part()) }
     }
   }
 
+  // No food has a lower score, so the cut's score is this one's.
   claim if result is some(named) {
     every other in splits { named.score() <= other.score() }
   }
 
   var worst = try splits.first()
   for at, split in splits {
-    invariant splits.has(worst)
     invariant every seen in splits[..at] { worst.takes_blame_over(seen) }
 
     if worst.is_less_fair_than(split) { continue }
-    if split.is_less_fair_than(worst) or Int(split.food) < Int(worst.food) {
-      prove split.takes_blame_over(worst)
-      prove every seen in splits[..at] { split.takes_blame_over(seen) } by {
-        parts_are_ordered(split.smaller_part(), worst.smaller_part(), seen.smaller_part())
-      }
-
-      worst = split
-    }
+    if split.is_less_fair_than(worst) or Int(split.food) < Int(worst.food) { worst = split }
   }
 
   prove every other in splits { worst.score() <= other.score() } by {
@@ -155,6 +149,7 @@ spec fn Split.takes_blame_over(self, other: Split) -> Bool {
     and (Int(@food) <= Int(other.food) or @smaller_part().is_under(other.smaller_part()))
 }
 
+// Comparing by cross-multiplying is transitive.
 pub proof fn parts_are_ordered(low: Part, middle: Part, high: Part) {
   require low.out_of > 0 and middle.out_of > 0 and high.out_of > 0
   claim if not middle.is_under(low) and not high.is_under(middle) {
