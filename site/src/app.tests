@@ -43,6 +43,15 @@ test "stars outlast a reload, which serves the first dish that hasn't been won" 
   expect tab.name_of(css("#stars-sandwich .stars")) == "0 stars"
 }
 
+test "a linked lunch can be replayed for stars, even once its answer has been shown" {
+  tab = open_lunch(:toast)
+  tab.click("Show answer")
+  tab.reload()
+  tab.click(helpers.canvas)
+  win_toast(tab)
+  expect tab.name_of(css("#stars-toast .stars")) == "3 stars"
+}
+
 test "a poorer win in another tab takes no stars away" {
   (slow, quick) = (open_lunch(:toast), open_lunch(:toast))
   cut_and_wait(slow)
