@@ -28,12 +28,19 @@ pub fn mood_of(worker: Worker, splits: [Split]) -> Mood {
   worst = least_fair(losses) else return :smug
 
   // Any food that isn't one of the losses leaves the worker at least 46%.
+  prove worst.part_for(worker).is_under(enough())
   prove every other in splits {
-    not other.part_for(worker).is_under(worst.part_for(worker))
-      and (losses.has(other) or worst.part_for(worker).is_under(other.part_for(worker)))
+    losses.has(other) == other.part_for(worker).is_under(enough())
+  }
+
+  prove every other in losses { other.part_for(worker) == other.smaller_part() }
+  prove every other in splits {
+    losses.has(other) or worst.part_for(worker).is_under(other.part_for(worker))
   } by {
     scales.parts_are_ordered(worst.part_for(worker), enough(), other.part_for(worker))
   }
+
+  prove got_least_of(worker, worst, splits)
 
   :short_of(worst.food)
 }

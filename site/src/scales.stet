@@ -93,9 +93,7 @@ pub fn least_fair(splits: [Split]) -> Split? {
   }
 
   var worst = try splits.first()
-  for at, split in splits {
-    invariant every seen in splits[..at] { worst.takes_blame_over(seen) }
-
+  for split in splits {
     if worst.is_less_fair_than(split) { continue }
     if split.is_less_fair_than(worst) or Int(split.food) < Int(worst.food) { worst = split }
   }
@@ -142,11 +140,6 @@ pub spec fn Split.part_for(self, worker: Worker) -> Part {
 
 pub spec fn Split.smaller_part(self) -> Part {
   @part_for(if @mo < @bert { :mo } else { :bert })
-}
-
-spec fn Split.takes_blame_over(self, other: Split) -> Bool {
-  not other.smaller_part().is_under(@smaller_part())
-    and (Int(@food) <= Int(other.food) or @smaller_part().is_under(other.smaller_part()))
 }
 
 // Comparing by cross-multiplying is transitive.
