@@ -23,7 +23,7 @@ Once you've won, run out of tries or asked for the answer, a green cut sweeps ro
 - On an exact tie, for the page or for a worker, bread comes before cheese, and cheese before pickle.
 - You get three tries with the knife, and five with the cutter. The cut has to be moved between tries, and asking for the answer gives up the rest.
 - A win earns three stars at the first try, one at the last, and two in between. The browser keeps your best for each dish.
-- Any dish can be picked, and is flattened afresh each time. Unless you're at a linked lunch, a reload serves the first dish that you haven't won.
+- Every dish is open from the start, and is flattened afresh each time it's picked. Unless you're at a linked lunch, a reload serves the first dish that you haven't won.
 - The link button copies an address that serves the very same lunch. A linked lunch may be replayed, and earns stars like any other.
 
 ## What's proved
