@@ -25,3 +25,26 @@ test "a seed stands for one lunch" {
   expect serve(:sandwich, 7) == serve(:sandwich, 7)
   expect serve(:sandwich, 7).lunch.portions != serve(:sandwich, 8).lunch.portions
 }
+
+// This changes if any crumb moves.
+fn fingerprint(dish: Dish, seed: Int) -> Int {
+  crumbs = serve(dish, seed).lunch.portions.flat_map(portion => portion.crumbs)
+  crumbs.sum(crumb => Int(crumb.x) * crumb.y)
+}
+
+// Players have shared links to lunches, so a change to the kitchen mustn't alter them by accident.
+test fingerprint {
+  :toast, 7      => 36684123399
+  :sandwich, 7   => 12412995074
+  :decker, 7     => 21842120727
+  :platter, 7    => 21932735062
+  :pickled, 7    => 25918954283
+  :ploughmans, 7 => 33205504808
+  :club, 7       => 27366543354
+  :special, 7    => 21385835455
+}
+
+test "a lunch is served for any seed that a link can hold" {
+  lunch = serve(:toast, each(Int.min_value(), -1, Int.max_value())).lunch
+  for portion in lunch.portions { expect percent_off_half(portion, lunch.answer) <= 1.0 }
+}
