@@ -43,3 +43,12 @@ test "every angle reads back as it was set" {
   degrees = each(0..360)
   expect setting(with_setting(knife, degrees)) == degrees
 }
+
+test "a handle that's dragged right onto the pivot leaves the knife with two sides" {
+  cut = dragged(knife, grab(knife, Vector { x: 440.0, y: 530.0 }, 30.0), Vector {
+    x: 440.0,
+    y: 330.0,
+  })
+
+  expect cut.owner(Point { x: 0, y: 0 }) != cut.owner(Point { x: 8800, y: 6600 })
+}

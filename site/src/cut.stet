@@ -18,8 +18,9 @@ pub data Point { x: Across, y: Down }
 
 pub const middle = Point { x: road_width / 2, y: road_height / 2 }
 
-// A line has no ends. It runs through its pivot, in the direction of dx and dy.
-pub data Line { pivot: Point, dx: Step, dy: Step }
+// A line has no ends. It runs through its pivot, in the direction of dx and dy. With no direction,
+// it would have no sides.
+pub data Line { pivot: Point, dx: Step, dy: Step } where dx != 0 or dy != 0
 pub data Ring { center: Point, radius: Radius }
 pub type Cut = line(Line) | ring(Ring)
 pub type Tool = knife | cutter
@@ -59,6 +60,14 @@ pub fn Point.squared_distance(self, other: Point) -> Int {
 // Mo gets what's inside a ring, or on the screen's left of a line that points down it. She also
 // gets a crumb that's exactly on the cut, since crumbs are never split.
 pub fn Cut.owner(self, crumb: Point) -> Worker {
+  claim if self is :line(line) { (result == :bert) == is_nearer_to_bert(line, crumb) }
+  claim if self is :ring(ring) {
+    (result == :bert)
+      == (squared_gap(crumb, ring.center.x, ring.center.y) > ring.radius * ring.radius)
+  }
+
+  claim if is_on(self, crumb) { result == :mo }
+
   is_for_mo = match self {
     :line(line) => line.lean(crumb) >= 0
     :ring(ring) => ring.center.squared_distance(crumb) <= ring.radius * ring.radius
@@ -69,6 +78,40 @@ pub fn Cut.owner(self, crumb: Point) -> Worker {
 
 // This is zero on the line, and has a different sign on each side of it.
 fn Line.lean(self, point: Point) -> Int { @dx * (point.y - @pivot.y) - @dy * (point.x - @pivot.x) }
+
+spec fn squared_gap(crumb: Point, x: Int, y: Int) -> Int {
+  (crumb.x - x) * (crumb.x - x) + (crumb.y - y) * (crumb.y - y)
+}
+
+// The sides, said without `lean`. The workers face each other across the pivot, a step from it. If
+// the line points down the screen, Bert is on the right.
+spec fn is_nearer_to_bert(line: Line, crumb: Point) -> Bool {
+  squared_gap(crumb, line.pivot.x + line.dy, line.pivot.y - line.dx)
+    < squared_gap(crumb, line.pivot.x - line.dy, line.pivot.y + line.dx)
+}
+
+// A crumb is on a line if some number of steps, which needn't be whole, leads there from the pivot.
+pub spec fn is_on(cut: Cut, crumb: Point) -> Bool {
+  match cut {
+    :line(line) => any steps: Int {
+      any out_of: Int {
+        out_of != 0
+          and out_of * (crumb.x - line.pivot.x) == steps * line.dx
+          and out_of * (crumb.y - line.pivot.y) == steps * line.dy
+      }
+    }
+    :ring(ring) => squared_gap(crumb, ring.center.x, ring.center.y) == ring.radius * ring.radius
+  }
+}
+
+// No knife that's clear of the road's edge hands the whole road to one worker.
+pub proof fn a_line_has_two_sides(line: Line, worker: Worker) {
+  require 0 < line.pivot.x < road_width and 0 < line.pivot.y < road_height
+  claim any crumb: Point { Cut.line(line).owner(crumb) == worker }
+
+  beside = Point { x: line.pivot.x + line.dy.clamp(-1, 1), y: line.pivot.y - line.dx.clamp(-1, 1) }
+  prove Cut.line(line).owner(line.pivot) == :mo and Cut.line(line).owner(beside) == :bert
+}
 
 // This is why a sweep works: whoever had too much at the start has too little half a turn later.
 pub proof fn half_a_turn_swaps_sides(line: Line, turned: Line, crumb: Point) {

@@ -19,3 +19,9 @@ test "a ring gives Mo its inside and its rim" {
   expect cut.owner(Point { x: 1300, y: 1600 }) == :mo
   expect cut.owner(Point { x: 1301, y: 1600 }) == :bert
 }
+
+test "a crumb on a slanted line goes to Mo, whichever way the line points" {
+  (dx, dy) = each((6, 4), (-6, -4))
+  cut = Cut.line(Line { pivot: Point { x: 100, y: 200 }, dx, dy })
+  expect cut.owner(Point { x: 103, y: 202 }) == :mo and cut.owner(Point { x: 70, y: 180 }) == :mo
+}
