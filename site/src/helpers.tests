@@ -1,10 +1,10 @@
 import test_tabs { BrowserTab, TestColor, css, open_tab, wait }
 import ./aim
-import ./cut { Cut, Point }
+import ./cut { Across, Cut, Line, Point, Radius, Ring }
 import ./kitchen
 import ./lunch { Lunch }
 import ./menu { Dish }
-import ./scales { Portion }
+import ./scales { Food, Portion }
 
 pub const canvas = css("canvas")
 
@@ -83,3 +83,23 @@ pub fn counted_shares(dish: Dish, cut: Cut) -> List<Text> {
     shares
   })
 }
+
+// A food in two equal heaps along the top of the road, which is easy to weigh by hand.
+pub fn heaped(food: Food, each_heap: Size, left: Across, right: Across) -> Portion {
+  crumbs = List.filled(each_heap, Point { x: left, y: 0 })
+    + List.filled(each_heap, Point { x: right, y: 0 })
+  Portion { food, crumbs }
+}
+
+pub const heaped_toast: List<Portion> = [
+  heaped(:bread, 450, 1000, 3000), heaped(:cheese, 300, 2000, 4000),
+]
+
+pub const heaped_pickled: List<Portion> = heaped_toast + [heaped(:pickle, 150, 2200, 5000)]
+
+pub fn upright(x: Across) -> Cut { :line(Line { pivot: Point { x, y: 0 }, dx: 0, dy: 1 }) }
+pub fn corner_ring(radius: Radius) -> Cut { :ring(Ring { center: Point { x: 0, y: 0 }, radius }) }
+
+pub const fair = upright(2500)
+pub const fair_to_bread = upright(1500)
+pub const fair_ring = corner_ring(2500)

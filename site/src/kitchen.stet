@@ -21,6 +21,7 @@ pub type Serving { pub readonly lunch: Lunch, pub readonly sweep: List<Cut> }
 
 // The same dish and seed always give the same lunch.
 pub fn serve(dish: Dish, seed: Int) -> Serving {
+  claim result.lunch.dish == dish
   claim result.lunch.answer.tool() == dish.tool()
 
   var rng = random.stream(seed, dish.number())
@@ -31,8 +32,8 @@ pub fn serve(dish: Dish, seed: Int) -> Serving {
     // Rounding to the road's units leaves some of the search's cuts a crumb out.
     sweep = last_approach(portions, search(portions)).filter(cut => halves_bread(portions, cut))
     answer = sweep.last() else continue
-    if answer.tool() != dish.tool() or not is_worth_watching(portions, sweep) { continue }
-    if Lunch.checked(portions, answer) is some(lunch) { return Serving { lunch, sweep } }
+    if not is_worth_watching(portions, sweep) { continue }
+    if Lunch.checked(dish, portions, answer) is some(lunch) { return Serving { lunch, sweep } }
   }
 }
 

@@ -1,30 +1,16 @@
-import ./cut { Across, Line, Point }
-import ./scales { Portion }
-
-fn upright(x: Across) -> Cut { :line(Line { pivot: Point { x, y: 0 }, dx: 0, dy: 1 }) }
-
-const portions: List<Portion> = [
-  Portion { food: :bread, crumbs: [Point { x: 100, y: 0 }, Point { x: 500, y: 0 }] },
-  Portion { food: :cheese, crumbs: [Point { x: 300, y: 0 }, Point { x: 700, y: 0 }] },
-]
-
-const fair = upright(400)
-const fair_to_bread = upright(200)
+import ./helpers { fair, fair_to_bread, heaped_toast }
 
 fn played(cuts: [Cut]) -> Round {
-  var round = Round(Lunch.checked(portions, fair) else panic("the fair cut was refused"))
+  var round =
+    Round(Lunch.checked(:toast, heaped_toast, fair) else panic("the fair cut was refused"))
   for cut in cuts { _ = round.make_cut(cut) }
 
   round
 }
 
-test "a lunch isn't served if its answer only halves one food" {
-  expect Lunch.checked(portions, fair_to_bread) is none
-}
-
 test "a miss names the food that was least fairly divided" {
   round = played([fair_to_bread])
-  expect least_fair(round.attempts[0].splits) == Split { food: :cheese, mo: 0, bert: 2 }
+  expect least_fair(round.attempts[0].splits) == Split { food: :cheese, mo: 0, bert: 600 }
   expect round.cuts_left() == 2 and not round.is_over()
 }
 
