@@ -15,7 +15,19 @@ pub fn Record.award(edit self, dish: Dish, earned: Stars) {
   // No star is ever taken away.
   claim every other: Dish { @stars_for(other) >= (old self).stars_for(other) }
 
+  // No other dish gains any.
+  claim every other: Dish {
+    other == dish or @stars_for(other) == (old self).stars_for(other)
+  }
+
   @stars[dish.name] = max(earned, @stars_for(dish))
 }
 
-pub fn Record.first_unwon(self) -> Dish? { Dish.all.first_where(dish => @stars_for(dish) == 0) }
+pub fn Record.first_unwon(self) -> Dish? {
+  claim if result is some(dish) { @stars_for(dish) == 0 }
+  claim every other: Dish {
+    if @stars_for(other) == 0 { result is some(dish) and Int(dish) <= Int(other) }
+  }
+
+  Dish.all.first_where(dish => @stars_for(dish) == 0)
+}

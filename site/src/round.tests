@@ -1,4 +1,4 @@
-import ./helpers { fair, fair_to_bread, heaped_toast }
+import ./helpers { corner_ring, fair, fair_ring, fair_to_bread, heaped_pickled, heaped_toast }
 
 fn played(cuts: [Cut]) -> Round {
   var round =
@@ -28,4 +28,23 @@ test "a fourth cut comes too late" {
 test "a cut after a win, or from the wrong tool, is refused" {
   expect played([fair, fair_to_bread]).attempts.size == 1
   expect played([Tool.cutter.resting_cut()]).attempts.is_empty()
+}
+
+fn stars_with_cutter(misses: Int) -> Stars {
+  var round = Round(
+    Lunch.checked(:pickled, heaped_pickled, fair_ring) else panic("the fair ring was refused")
+  )
+  for miss in 0..misses { _ = round.make_cut(corner_ring(1500 + miss)) }
+
+  _ = round.make_cut(fair_ring)
+  round.stars()
+}
+
+test stars_with_cutter {
+  0 => 3
+  1 => 2
+  2 => 2
+  3 => 2
+  4 => 1
+  5 => 0
 }
