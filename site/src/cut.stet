@@ -79,6 +79,24 @@ pub fn Cut.owner(self, crumb: Point) -> Worker {
 // This is zero on the line, and has a different sign on each side of it.
 fn Line.lean(self, point: Point) -> Int { @dx * (point.y - @pivot.y) - @dy * (point.x - @pivot.x) }
 
+// A knife that has only slid along its own length has a new pivot, but makes the same cut.
+pub fn Cut.is_same_as(self, other: Cut) -> Bool {
+  claim if self == other { result }
+  claim if self is :line(line) and other is :line(slid) {
+    if slid.dx == line.dx and slid.dy == line.dy and is_on(self, slid.pivot) { result }
+  }
+
+  // A cut that could share out any crumb differently is a different cut.
+  claim if result {
+    every crumb: Point { @owner(crumb) == other.owner(crumb) }
+  }
+
+  (:line(first), :line(second)) = (self, other) else return self == other
+  is_parallel = first.dx * second.dy == first.dy * second.dx
+  points_the_same_way = first.dx * second.dx + first.dy * second.dy > 0
+  is_parallel and points_the_same_way and first.lean(second.pivot) == 0
+}
+
 spec fn squared_gap(crumb: Point, x: Int, y: Int) -> Int {
   (crumb.x - x) * (crumb.x - x) + (crumb.y - y) * (crumb.y - y)
 }
@@ -91,7 +109,7 @@ spec fn is_nearer_to_bert(line: Line, crumb: Point) -> Bool {
 }
 
 // A crumb is on a line if some number of steps, which needn't be whole, leads there from the pivot.
-pub spec fn is_on(cut: Cut, crumb: Point) -> Bool {
+spec fn is_on(cut: Cut, crumb: Point) -> Bool {
   match cut {
     :line(line) => any steps: Int {
       any out_of: Int {

@@ -25,3 +25,16 @@ test "a crumb on a slanted line goes to Mo, whichever way the line points" {
   cut = Cut.line(Line { pivot: Point { x: 100, y: 200 }, dx, dy })
   expect cut.owner(Point { x: 103, y: 202 }) == :mo and cut.owner(Point { x: 70, y: 180 }) == :mo
 }
+
+fn is_same_as_slant(x: Across, y: Down, dx: Step, dy: Step) -> Bool {
+  slant = Cut.line(Line { pivot: Point { x: 100, y: 200 }, dx: 6, dy: 4 })
+  slant.is_same_as(:line(Line { pivot: Point { x, y }, dx, dy }))
+}
+
+test is_same_as_slant {
+  103, 202, 6, 4   => true
+  70, 180, 3, 2    => true
+  103, 203, 6, 4   => false
+  100, 200, 6, 5   => false
+  100, 200, -6, -4 => false
+}

@@ -126,8 +126,7 @@ pub fn adjust(setting: Int) {
   if @phase == :aiming { @cut = aim.with_setting(@cut, setting) }
 }
 
-// The same cut twice would only waste a try.
-pub live can_cut = @phase == :aiming and @round.attempts.last()?.cut != @cut
+pub live can_cut = @phase == :aiming and @round.allows(@cut)
 
 pub fn make_cut() {
   if not @can_cut or not @round.make_cut(@cut) { return }

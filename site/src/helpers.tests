@@ -102,4 +102,5 @@ pub fn corner_ring(radius: Radius) -> Cut { :ring(Ring { center: Point { x: 0, y
 
 pub const fair = upright(2500)
 pub const fair_to_bread = upright(1500)
+pub const fair_to_cheese = upright(3500)
 pub const fair_ring = corner_ring(2500)

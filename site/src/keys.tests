@@ -44,3 +44,15 @@ test "no cut is made behind the help" {
   tab.click("Back to lunch")
   expect tab.count(css(".attempts .made")) == 0
 }
+
+test "sliding the knife along its own length doesn't make it a new cut" {
+  tab = open_lunch(:sandwich)
+  tab.press("c")
+  wait(2s)
+  for key in ["up", "c"] { tab.press(key) }
+
+  expect tab.texts(css(".attempts b")) == ["69", "–", "–"] and tab.is_disabled("Cut and weigh")
+  for key in ["left", "c"] { tab.press(key) }
+
+  expect tab.count(css(".attempts .made")) == 2
+}

@@ -34,6 +34,8 @@ pub type Round { pub readonly lunch: Lunch, pub readonly attempts: List<Attempt>
   }
   // Nothing comes after a winning cut, so a win can't be lost.
   claim every i in 1..@attempts.size { @attempts[i - 1].score < winning_score }
+  // The cut has to move between tries.
+  claim every i in 1..@attempts.size { not @attempts[i - 1].cut.is_same_as(@attempts[i].cut) }
   // The lunch never changes, and no try is ever altered or given back.
   claim every method {
     identical(@lunch, old @lunch) and @attempts.starts_with(old @attempts)
@@ -65,9 +67,17 @@ pub fn Round.is_won(self) -> Bool {
   @attempts.last() is some(last) and last.score >= winning_score
 }
 
-// Weighs the cut and keeps it. It's refused if the round is over, or if it's from the wrong tool.
+// The same cut twice would only waste a try.
+pub fn Round.allows(self, cut: Cut) -> Bool {
+  is_repeat = @attempts.last() is some(last) and last.cut.is_same_as(cut)
+  not @is_over() and cut.tool() == @tool() and not is_repeat
+}
+
+// Weighs the cut and keeps it. It's refused if the round is over, if it's from the wrong tool, or
+// if it hasn't moved.
 pub fn Round.make_cut(edit self, cut: Cut) -> Bool {
-  claim result == (not old @is_over() and cut.tool() == old @tool())
+  spec has_moved = not ((old @attempts).last() is some(last) and last.cut.is_same_as(cut))
+  claim result == (not old @is_over() and cut.tool() == old @tool() and has_moved)
   claim if result {
     @attempts.size == old @attempts.size + 1 and @attempts.last()?.cut == cut
   } else {
@@ -76,7 +86,7 @@ pub fn Round.make_cut(edit self, cut: Cut) -> Bool {
 
   claim identical(@lunch, old @lunch)
 
-  if @is_over() or cut.tool() != @tool() { return false }
+  if not @allows(cut) { return false }
   splits = weigh(@lunch.portions, cut)
   @attempts.push(Attempt { cut, splits, score: scales.score(@lunch.portions, cut) })
   true

@@ -1,4 +1,6 @@
-import ./helpers { corner_ring, fair, fair_ring, fair_to_bread, heaped_pickled, heaped_toast }
+import ./helpers {
+  corner_ring, fair, fair_ring, fair_to_bread, fair_to_cheese, heaped_pickled, heaped_toast,
+}
 
 fn played(cuts: [Cut]) -> Round {
   var round =
@@ -17,17 +19,22 @@ test "a miss names the food that was least fairly divided" {
 test "an earlier win earns more stars" {
   expect played([fair]).stars() == 3
   expect played([fair_to_bread, fair]).stars() == 2
-  expect played([fair_to_bread, fair_to_bread, fair]).stars() == 1
+  expect played([fair_to_bread, fair_to_cheese, fair]).stars() == 1
 }
 
 test "a fourth cut comes too late" {
-  round = played([fair_to_bread, fair_to_bread, fair_to_bread, fair])
+  round = played([fair_to_bread, fair_to_cheese, fair_to_bread, fair])
   expect round.is_over() and round.stars() == 0
 }
 
 test "a cut after a win, or from the wrong tool, is refused" {
   expect played([fair, fair_to_bread]).attempts.size == 1
   expect played([Tool.cutter.resting_cut()]).attempts.is_empty()
+}
+
+test "a cut that hasn't moved is refused, but an earlier one may be tried again" {
+  expect played([fair_to_bread, fair_to_bread]).attempts.size == 1
+  expect played([fair_to_bread, fair_to_cheese, fair_to_bread]).attempts.size == 3
 }
 
 fn stars_with_cutter(misses: Int) -> Stars {
