@@ -19,6 +19,20 @@ test "a link serves its lunch until the player moves on, and can be copied" {
   expect tab.address() == "/"
 }
 
+test "picking a dish again doesn't bring back the lunch whose answer was shown" {
+  tab = open_lunch(:toast)
+  var links = Set<Text?>(), sweeps = Set<Text?>()
+  for button in ["Another helping", "Lunch 1: Cheese on toast", "Another helping"] {
+    for step in ["Show answer", "Skip ahead", "Copy a link to this lunch"] { tab.click(step) }
+
+    links.add(tab.copied())
+    sweeps.add(tab.attribute(css(".curve-cheese"), "points"))
+    tab.click(button)
+  }
+
+  expect links.size == 3 and sweeps.size == 3
+}
+
 test "a damaged link serves the first lunch" {
   tab = open_tab(
     each("/?lunch=soup&seed=1", "/?lunch=club", "/?lunch=club&seed=99999999999999999999")

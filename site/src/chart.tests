@@ -68,6 +68,21 @@ test "the answer can't be copied for a win" {
   expect not tab.is_visible("Cut and weigh") and tab.is_disabled("Angle")
 }
 
+test "no key, drag or wait brings back a cut once the answer has been shown" {
+  tab = open_lunch(:toast)
+  helpers.aim_at_answer(tab, :toast)
+  for button in ["Show answer", "Skip ahead", "Watch again"] {
+    tab.click(button)
+    tab.press("c")
+  }
+
+  wait(12s)
+  helpers.drag_on_road(tab, (20.0, 20.0), (21.0, 20.0))
+  tab.press_in("Watch again", "c")
+  expect tab.count(css(".attempts .made")) == 0 and not tab.is_visible("Cut and weigh")
+  expect tab.name_of(css("#stars-toast .stars")) == "0 stars"
+}
+
 test "picking another lunch stops the sweep" {
   tab = open_lunch(:sandwich)
   tab.click("Show answer")

@@ -5,12 +5,10 @@ import ./aim { Grip }
 import ./kitchen
 import ./menu { Dish }
 import ./order { Order, seed_count }
+import ./play { Play }
 import ./record { Record }
-import ./round { Round }
 import ./scales { weigh }
 import ./vector { Vector }
-
-pub type Phase = rolling | aiming | weighing | sweeping | finished
 
 // The pointer that pressed last has the tool.
 type Hold { pointer: Int, grip: Grip }
@@ -20,16 +18,17 @@ pub live record = @saved.value
 
 pub var order = linked_order() else fresh_order(@record.first_unwon() else :toast)
 pub var serving = kitchen.serve(@order.dish, @order.seed)
-pub var round = Round(@serving.lunch)
+var play = Play(@serving.lunch, has_roller: likes_motion())
+pub live round = @play.round
+pub live phase = @play.phase
 pub var cut = @round.tool().resting_cut()
-pub var phase = first_phase()
 
 // How much of a timed phase has passed, from 0 to 1.
 pub var progress = 0.0
 var hold: Hold? = none
 
 // Once the answer is on show, no more cuts can be made.
-pub live is_done = @phase is :sweeping | :finished
+pub live is_done = @play.is_answer_shown()
 
 // The sweep starts and ends slowly.
 pub live sweep_step = {
@@ -56,12 +55,6 @@ live phase_seconds: F64? = match @phase {
   :aiming | :finished => none
 }
 
-live next_phase: Phase = match @phase {
-  :weighing if @round.is_over() => :sweeping
-  :sweeping => :finished
-  else => :aiming
-}
-
 task run_phase {
   restart on @phase, @order
 
@@ -75,15 +68,17 @@ task run_phase {
     last_frame = now
   }
 
-  enter(@next_phase)
+  end_animation()
 }
 
-fn first_phase() -> Phase {
-  if Window.matches_media("(prefers-reduced-motion: reduce)") { :aiming } else { :rolling }
+fn likes_motion() -> Bool { not Window.matches_media("(prefers-reduced-motion: reduce)") }
+
+fn end_animation() {
+  @play.end_animation()
+  begin_phase()
 }
 
-fn enter(next: Phase) {
-  @phase = next
+fn begin_phase() {
   @progress = 0.0
   @hold = none
 }
@@ -99,14 +94,14 @@ pub fn serve(dish: Dish) {
   if linked_order() is not none { router.replace("/") }
   @order = fresh_order(dish)
   @serving = kitchen.serve(@order.dish, @order.seed)
-  @round = Round(@serving.lunch)
+  @play = Play(@serving.lunch, has_roller: likes_motion())
   @cut = dish.tool().resting_cut()
-  enter(first_phase())
+  begin_phase()
 }
 
 // Nobody has to wait for the roller.
 pub fn take_hold(pointer: Int, grip: Grip) {
-  if @phase == :rolling { enter(:aiming) }
+  if @phase == :rolling { end_animation() }
   if @phase == :aiming { @hold = Hold { pointer, grip } }
 }
 
@@ -126,16 +121,16 @@ pub fn adjust(setting: Int) {
   if @phase == :aiming { @cut = aim.with_setting(@cut, setting) }
 }
 
-pub live can_cut = @phase == :aiming and @round.allows(@cut)
+pub live can_cut = @play.allows(@cut)
 
 pub fn make_cut() {
-  if not @can_cut or not @round.make_cut(@cut) { return }
-  enter(:weighing)
+  if not @play.make_cut(@cut) { return }
+  begin_phase()
   (dish, stars) = (@order.dish, @round.stars())
   if stars > 0 { @saved.change(it => it.award(dish, stars)) }
 }
 
-// Starting the sweep gives up any cuts that are left.
 pub fn toggle_sweep() {
-  enter(if @phase == :sweeping { :finished } else { :sweeping })
+  @play.toggle_sweep()
+  begin_phase()
 }

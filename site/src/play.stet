@@ -1,0 +1,65 @@
+// A round, and what the page is showing of it. They're kept together so that no handler can show
+// the answer and then take a cut.
+import ./cut { Cut }
+import ./lunch { Lunch }
+import ./round { Round }
+
+pub type Phase = rolling | aiming | weighing | sweeping | finished
+
+pub type Play { pub readonly round: Round, pub readonly phase: Phase }
+  // The player is never left aiming with no cut to make.
+  claim if @phase is :rolling | :aiming { not @round.is_over() }
+  // Once the answer has been shown, there's no way back, and no more cuts or stars.
+  claim every method {
+    if (old @phase) is :sweeping | :finished {
+      @phase is :sweeping | :finished and identical(@round, old @round)
+    }
+  }
+
+pub fn Play.new(take lunch: Lunch, has_roller: Bool = true) -> Play {
+  claim result.round.lunch == lunch and result.round.attempts.is_empty()
+  claim result.phase == if has_roller { :rolling } else { :aiming }
+
+  Play { round: Round(lunch), phase: if has_roller { :rolling } else { :aiming } }
+}
+
+pub fn Play.is_answer_shown(self) -> Bool { @phase is :sweeping | :finished }
+pub fn Play.allows(self, cut: Cut) -> Bool { @phase == :aiming and @round.allows(cut) }
+
+pub fn Play.make_cut(edit self, cut: Cut) -> Bool {
+  claim result == (old @phase == :aiming and (old @round).allows(cut))
+  claim if result {
+    @phase == :weighing and @round.attempts.last()?.cut == cut
+  } else {
+    identical(self, old self)
+  }
+
+  if not @allows(cut) { return false }
+  @phase = :weighing
+  @round.make_cut(cut)
+}
+
+// Moves on from the roller, the weighing or the sweep. The other phases wait for the player.
+pub fn Play.end_animation(edit self) {
+  claim identical(@round, old @round)
+
+  // The answer comes unasked only when the round is over, and otherwise the player gets to aim.
+  claim if old @is_answer_shown() or @round.is_over() {
+    @is_answer_shown()
+  } else {
+    @phase == :aiming
+  }
+
+  @phase = match @phase {
+    :weighing if @round.is_over() => :sweeping
+    :rolling | :aiming | :weighing => :aiming
+    :sweeping | :finished => :finished
+  }
+}
+
+// Starting the sweep gives up any cuts that are left.
+pub fn Play.toggle_sweep(edit self) {
+  claim @is_answer_shown() and identical(@round, old @round)
+
+  @phase = if @phase == :sweeping { :finished } else { :sweeping }
+}

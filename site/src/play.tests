@@ -1,0 +1,74 @@
+import ./cut { Tool }
+import ./helpers { corner_ring, heaped_pickled, heaped_toast, upright }
+import ./menu { Dish }
+
+// Only the middle one is fair, for either tool.
+table Place | distance: Int {
+  near      | 1500
+  middle    | 2500
+  far       | 3500
+}
+
+type Step = cut_at(Place) | cut_and_wait(Place) | wait | press_answer
+
+// README.md's rules for tries, the answer and stars, without any of the page's code.
+type Model {
+  tries: Int,
+  is_busy: Bool = true,
+  made: List<Place> = [],
+  has_seen_answer: Bool = false,
+  stars: Int = 0,
+}
+
+fn Model.cut_at(edit self, place: Place) -> Bool {
+  if @is_busy or @has_seen_answer or @made.last() == place { return false }
+  @made.push(place)
+  @is_busy = true
+  if place == :middle {
+    @stars = if @made.size == 1 { 3 } else if @made.size == @tries { 1 } else { 2 }
+  }
+
+  true
+}
+
+fn Model.wait(edit self) {
+  @is_busy = false
+  if @stars > 0 or @made.size == @tries { @has_seen_answer = true }
+}
+
+fn cut_with(tool: Tool, place: Place) -> Cut {
+  if tool == :knife { upright(place.distance) } else { corner_ring(place.distance) }
+}
+
+fn lunch_for(tool: Tool) -> Lunch {
+  (dish, portions) = if tool == :knife {
+    (Dish.toast, heaped_toast)
+  } else {
+    (Dish.pickled, heaped_pickled)
+  }
+
+  Lunch.checked(dish, portions, cut_with(tool, :middle)) else panic("the fair cut was refused")
+}
+
+test "play follows a plain model of the rules" (tool: Tool, steps: List<Step>) {
+  var play = Play(lunch_for(tool)), model = Model { tries: if tool == :knife { 3 } else { 5 } }
+  for step in steps {
+    if step is :cut_at(place) | :cut_and_wait(place) {
+      expect play.make_cut(cut_with(tool, place)) == model.cut_at(place)
+    }
+
+    if step is :wait | :cut_and_wait(_) {
+      play.end_animation()
+      model.wait()
+    }
+
+    if step == :press_answer {
+      play.toggle_sweep()
+      model.has_seen_answer = true
+    }
+
+    expect play.round.cuts_left() == model.tries - model.made.size
+    expect play.round.stars() == model.stars
+    expect play.is_answer_shown() == model.has_seen_answer
+  }
+}
