@@ -4,6 +4,12 @@ import ./vector { Vector, angle_of, line_through, radius_of, ring_around }
 
 const handle_distance = 200.0
 
+// In millimeters.
+pub const key_step = 3.0
+
+// What one press of a key does.
+pub type Nudge = left | right | up | down | less | more
+
 // Each grip keeps how far off the pointer was when it took hold, so that nothing jumps.
 pub type Grip = slide(Vector) | turn(F64) | resize(F64)
 
@@ -37,7 +43,7 @@ pub fn dragged(cut: Cut, grip: Grip, pointer: Vector) -> Cut {
 }
 
 // The cut's center stops at the edge of the road.
-pub fn moved(cut: Cut, step: Vector) -> Cut {
+fn moved(cut: Cut, step: Vector) -> Cut {
   center = (Vector.of(cut.center()) + step).to_point()
   match cut {
     :line(line) => :line(Line { ..line, pivot: center })
@@ -58,5 +64,18 @@ pub fn with_setting(cut: Cut, value: Int) -> Cut {
   match cut.tool() {
     :knife => :line(line_through(center, F64(value).to_radians()))
     :cutter => :ring(ring_around(center, F64(value)))
+  }
+}
+
+pub fn nudged(cut: Cut, nudge: Nudge) -> Cut {
+  claim result.tool() == cut.tool()
+
+  match nudge {
+    :left => moved(cut, Vector { x: -key_step })
+    :right => moved(cut, Vector { x: key_step })
+    :up => moved(cut, Vector { y: -key_step })
+    :down => moved(cut, Vector { y: key_step })
+    :less => with_setting(cut, setting(cut) - 1)
+    :more => with_setting(cut, setting(cut) + 1)
   }
 }

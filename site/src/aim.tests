@@ -1,4 +1,5 @@
 import ./cut { Point, Tool }
+import ./reach
 
 const knife = Tool.knife.resting_cut()
 const cutter = Tool.cutter.resting_cut()
@@ -51,4 +52,22 @@ test "a handle that's dragged right onto the pivot leaves the knife with two sid
   })
 
   expect cut.owner(Point { x: 0, y: 0 }) != cut.owner(Point { x: 8800, y: 6600 })
+}
+
+test "every radius reads back as it was set" {
+  millimeters = each(50..=360)
+  expect setting(with_setting(cutter, millimeters)) == millimeters
+}
+
+test "the keys turn the knife past 0°, but stop at the cutter's limits" {
+  expect setting(nudged(with_setting(knife, 0), :less)) == 359
+  expect setting(nudged(with_setting(knife, 359), :more)) == 0
+  expect setting(nudged(with_setting(cutter, 50), :less)) == 50
+  expect setting(nudged(with_setting(cutter, 360), :more)) == 360
+}
+
+test "a drag and the slider reach any cut that the keys do" (tool: Tool, presses: List<Nudge>) {
+  (rest, by_keys) = (tool.resting_cut(), reach.cut_after(tool, presses))
+  slid = dragged(rest, grab(rest, Vector.of(rest.center()), 30.0), Vector.of(by_keys.center()))
+  expect with_setting(slid, setting(by_keys)) == by_keys
 }

@@ -1,7 +1,7 @@
 // The lunch that's on the road, and what's happening to it.
 import router
 import storage
-import ./aim { Grip }
+import ./aim { Grip, Nudge }
 import ./kitchen
 import ./menu { Dish }
 import ./order { Order, seed_count }
@@ -113,8 +113,8 @@ pub fn let_go(pointer: Int) {
   if @hold?.pointer == pointer { @hold = none }
 }
 
-pub fn nudge(step: Vector) {
-  if @phase == :aiming { @cut = aim.moved(@cut, step) }
+pub fn nudge(way: Nudge) {
+  if @phase == :aiming { @cut = aim.nudged(@cut, way) }
 }
 
 pub fn adjust(setting: Int) {

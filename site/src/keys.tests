@@ -1,6 +1,8 @@
 import test_tabs { css, wait }
 import ./cut { Line, Point, Ring }
-import ./helpers { counted_shares, open_lunch, point_on_road, shown_shares }
+import ./helpers { counted_shares, open_link, open_lunch, point_on_road, shown_shares }
+import ./kitchen
+import ./menu { Dish }
 
 with test_tabs
 
@@ -55,4 +57,23 @@ test "sliding the knife along its own length doesn't make it a new cut" {
   for key in ["left", "c"] { tab.press(key) }
 
   expect tab.count(css(".attempts .made")) == 2
+}
+
+table key_for(nudge: Nudge) -> Str {
+  :left  => "left"
+  :right => "right"
+  :up    => "up"
+  :down  => "down"
+  :less  => "q"
+  :more  => "e"
+}
+
+test "the kitchen's presses win on the page" {
+  set_time_limit(180s)
+  (dish, seed) = each((Dish.sandwich, 4932), (Dish.pickled, 971))
+  tab = open_link("/?lunch={dish.name}&seed={seed}")
+  for nudge in kitchen.serve(dish, seed).way_to_win { tab.press(key_for(nudge)) }
+
+  tab.press("c")
+  expect tab.name_of(css(".win-sign .stars")) == "3 stars"
 }

@@ -1,11 +1,13 @@
 // Makes lunches, and throws them away until one passes its check and is a good puzzle.
 import random
+import ./aim { Nudge }
 import ./cut { Cut }
 import ./line_search
 import ./lunch { Lunch }
 import ./menu { Dish }
+import ./reach
 import ./ring_search
-import ./scales { Portion, score, winning_score }
+import ./scales { Portion, leaves_nobody_short, score, winning_score }
 import ./spill
 
 // The page's answer is well inside the margin, which leaves the player some room around it.
@@ -15,9 +17,15 @@ const clearly_losing_score = 88
 const shortest_sweep = 60
 
 // The sweep is what the page plays once the player has finished.
-pub type Serving { pub readonly lunch: Lunch, pub readonly sweep: List<Cut> }
+pub type Serving {
+  pub readonly lunch: Lunch,
+  pub readonly sweep: List<Cut>,
+  pub readonly way_to_win: List<Nudge>,
+}
   claim @sweep.last() == @lunch.answer
   claim every cut in @sweep { halves_bread(@lunch.portions, cut) }
+  // The answer may be finer than the controls, so there's also a way to win by the keys alone.
+  claim leaves_nobody_short(@lunch.portions, reach.cut_after(@lunch.answer.tool(), @way_to_win))
 
 // The same dish and seed always give the same lunch.
 pub fn serve(dish: Dish, seed: Int) -> Serving {
@@ -33,7 +41,9 @@ pub fn serve(dish: Dish, seed: Int) -> Serving {
     sweep = last_approach(portions, search(portions)).filter(cut => halves_bread(portions, cut))
     answer = sweep.last() else continue
     if not is_worth_watching(portions, sweep) { continue }
-    if Lunch.checked(dish, portions, answer) is some(lunch) { return Serving { lunch, sweep } }
+    lunch = Lunch.checked(dish, portions, answer) else continue
+    way_to_win = reach.way_to_win(lunch) else continue
+    return Serving { lunch, sweep, way_to_win }
   }
 }
 

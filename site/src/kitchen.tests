@@ -8,8 +8,10 @@ test "every dish is served with a sweep that keeps the bread halved and ends at 
   set_time_limit(120s)
   serving = serve(each(Dish.all), each(0..12))
   portions = serving.lunch.portions
+  by_keys = reach.cut_after(serving.lunch.answer.tool(), serving.way_to_win)
   for portion in portions {
     expect percent_off_half(portion, serving.lunch.answer) <= 1.0
+    expect percent_off_half(portion, by_keys) <= 4.0
   }
 
   var has_been_fair = false
