@@ -57,6 +57,20 @@ test "stars outlast a reload, which serves the first dish that hasn't been won" 
   expect tab.name_of(css("#stars-sandwich .stars")) == "0 stars"
 }
 
+test "the cutter has five tries, and a win at the last keeps one star for that dish alone" {
+  tab = open_lunch(:pickled)
+  for radius in 50..54 {
+    tab.type("Radius", "{radius}")
+    cut_and_wait(tab)
+  }
+
+  aim_at_answer(tab, :pickled)
+  tab.click("Cut and weigh")
+  expect tab.count(css(".attempts .made")) == 5
+  expect tab.name_of(css(".win-sign .stars")) == "1 star"
+  expect tab.texts(css("nav .earned")) == ["", "", "", "", "★", "", "", ""]
+}
+
 test "a linked lunch can be replayed for stars, even once its answer has been shown" {
   tab = open_lunch(:toast)
   tab.click("Show answer")

@@ -126,8 +126,8 @@ pub live can_cut = @play.allows(@cut)
 pub fn make_cut() {
   if not @play.make_cut(@cut) { return }
   begin_phase()
-  (dish, stars) = (@order.dish, @round.stars())
-  if stars > 0 { @saved.change(it => it.award(dish, stars)) }
+  played = @round
+  if played.is_won() { @saved.change(it => it.award(played)) }
 }
 
 pub fn toggle_sweep() {

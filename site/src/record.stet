@@ -1,7 +1,7 @@
 // The player's best result for each dish, which the browser keeps.
 import json { Json }
 import ./menu { Dish }
-import ./round { Stars }
+import ./round { Round, Stars }
 
 // Dishes are saved by name, so that the menu can be reordered.
 pub data Record { stars: Map<Text, Stars> = Map() }
@@ -9,8 +9,10 @@ pub Record is Json
 
 pub fn Record.stars_for(self, dish: Dish) -> Stars { @stars.get(dish.name) else 0 }
 
-pub fn Record.award(edit self, dish: Dish, earned: Stars) {
-  claim @stars_for(dish) == max(earned, old @stars_for(dish))
+// This takes the round, so that a caller can't give the wrong stars or the wrong dish.
+pub fn Record.award(edit self, round: Round) {
+  spec dish = round.lunch.dish
+  claim @stars_for(dish) == max(round.stars(), (old self).stars_for(dish))
 
   // No star is ever taken away.
   claim every other: Dish { @stars_for(other) >= (old self).stars_for(other) }
@@ -20,7 +22,7 @@ pub fn Record.award(edit self, dish: Dish, earned: Stars) {
     other == dish or @stars_for(other) == (old self).stars_for(other)
   }
 
-  @stars[dish.name] = max(earned, @stars_for(dish))
+  @stars[round.lunch.dish.name] = max(round.stars(), @stars_for(round.lunch.dish))
 }
 
 pub fn Record.first_unwon(self) -> Dish? {
