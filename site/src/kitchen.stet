@@ -24,6 +24,10 @@ pub type Serving {
 }
   claim @sweep.last() == @lunch.answer
   claim every cut in @sweep { halves_bread(@lunch.portions, cut) }
+  claim score(@lunch.portions, @lunch.answer) >= 98
+  // The sweep has something to find, and nobody wins without moving the tool.
+  claim @sweep.first() is some(start) and not leaves_nobody_short(@lunch.portions, start)
+  claim not leaves_nobody_short(@lunch.portions, @lunch.answer.tool().resting_cut())
   // The answer may be finer than the controls, so there's also a way to win by the keys alone.
   claim leaves_nobody_short(@lunch.portions, reach.cut_after(@lunch.answer.tool(), @way_to_win))
 
