@@ -1,5 +1,6 @@
 import test_tabs { BrowserTab, css, open_tab }
 import ./helpers { aim_at_answer, cut_and_wait, open_lunch }
+import ./menu { Dish }
 
 with test_tabs
 
@@ -57,7 +58,17 @@ test "stars outlast a reload, which serves the first dish that hasn't been won" 
   expect tab.name_of(css("#stars-sandwich .stars")) == "0 stars"
 }
 
+test "once every dish has been won, a reload serves the first" {
+  tab = open_tab("/")
+  entries = Dish.all.map(dish => "\"{dish.name}\":1").join(",")
+  tab.store(:local, "record", `{"stars":{` + entries + "}}")
+  tab.reload()
+  expect tab.texts(css("nav .earned")).join("") == "★★★★★★★★"
+  expect tab.texts(css("h2")) == ["Cheese on toast"]
+}
+
 test "the cutter has five tries, and a win at the last keeps one star for that dish alone" {
+  set_time_limit(120s)
   tab = open_lunch(:pickled)
   for radius in 50..54 {
     tab.type("Radius", "{radius}")

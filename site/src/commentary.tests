@@ -70,3 +70,26 @@ test "on an exact tie, cheese comes before pickle" {
   expect tab.is_visible("The cheese was least fair: Bert got 172 more crumbs.")
   expect remarks(tab) == ["Oi, that's my cheese!", "Where's my pickle gone?"]
 }
+
+test "92 is shown as a win, in every place that says so" {
+  tab = after_cut("/?lunch=toast&seed=23", 35)
+  expect shown_shares(tab) == ["Mo: 482", "Bert: 418", "Mo: 282", "Bert: 318"]
+  expect tab.is_visible("Fair shares! You scored 92")
+  expect tab.count(css(".tick")) == 2 and tab.count(css(".attempts .won")) == 1
+  expect tab.count(css(".win-sign")) == 1
+}
+
+test "91 is shown as a miss, in every place that says so" {
+  tab = after_cut("/?lunch=toast&seed=23", 29)
+  expect shown_shares(tab) == ["Mo: 411", "Bert: 489", "Mo: 307", "Bert: 293"]
+  expect tab.is_visible("You scored 91, and 92 wins")
+  expect tab.count(css(".food-bread .tick")) == 0 and tab.count(css(".attempts .won")) == 0
+  expect tab.count(css(".win-sign")) == 0
+}
+
+test "a perfect cut blames no food" {
+  tab = after_cut("/?lunch=toast&seed=287", 33)
+  expect shown_shares(tab) == ["Mo: 450", "Bert: 450", "Mo: 300", "Bert: 300"]
+  expect tab.is_visible("Perfect! You scored 100")
+  expect tab.is_visible("Every food is halved to the crumb.")
+}
