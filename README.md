@@ -16,41 +16,65 @@ Once you've won, run out of tries or asked for the answer, a green cut sweeps ro
 
 ## Rules
 
-- Each food is whole crumbs of equal weight. One that's exactly on the cut goes to Mo.
+- Each food is whole crumbs of equal weight: 900 of bread, 600 of cheese, and in the last four dishes, 300 of pickle.
+- Mo gets what's inside the ring, or on the left of a knife that points down the screen. A crumb that's exactly on the cut goes to Mo.
 - A food's score is its smaller share as a percentage of a true half, rounded down. A cut gets its worst food's score. 92 wins, so each worker has to get at least 46% of everything.
 - After each cut, the page names the least fair food, and says who got more of it and by how many crumbs. That's the food whose smaller share is the smallest part of its total, however slight the difference.
 - A worker complains only when they have under 46% of something, and then about the food that they got the smallest part of.
 - On an exact tie, for the page or for a worker, bread comes before cheese, and cheese before pickle.
 - You get three tries with the knife, and five with the cutter. The cut has to be moved between tries, and asking for the answer gives up the rest.
+- Sliding the knife exactly along its own length isn't a move. Half a turn is, since it swaps the shares.
+- Every lunch can be won by the keys alone, and none without moving the tool.
 - A win earns three stars at the first try, one at the last, and two in between. The browser keeps your best for each dish.
 - Every dish is open from the start, and is flattened afresh each time it's picked. Unless you're at a linked lunch, a reload serves the first dish that you haven't won.
 - The link button copies an address that serves the very same lunch. A linked lunch may be replayed, and earns stars like any other.
 
 ## What's proved
 
-These hold for every lunch and every cut.
+These hold for every lunch and every cut. They're about calls that return, and only cut.stet is proved never to panic.
 
+Sides and scores:
+
+- Each crumb goes to the worker whose side it's on, judged by distances, and to Mo if it's exactly on the cut. A line that pivots clear of the road's edge has road on both sides (cut.stet).
 - A food's two shares are the counts of its crumbs on each side, and add up to its total (scales.stet).
 - A cut's score is that of its least fairly divided food. It wins exactly when both workers get at least 46% of every food (scales.stet).
 - No food is divided less fairly than the one that's picked as least fair, and the cut's score is that food's score (scales.stet, round.stet).
 - A worker complains exactly when they have under 46% of something, and never about one food while having a smaller part of another (mood.stet).
 - In both of those, an exact tie goes to the earlier food.
-- Every lunch served has a winning cut, for the tool that the player is given. That's checked on every call: the kitchen weighs its search's answer, and makes another lunch if it fails (lunch.stet, kitchen.stet).
-- Every cut in a lunch's sweep halves the bread exactly, and the last is that winning cut. This is checked on every call too.
-- A round takes no more cuts than it allows, and none after a win. It keeps each cut's true weighing, and earns stars exactly when it's won (round.stet).
-- Adding a result to the record never lowers a dish's stars (record.stet).
+
+Tries and stars:
+
+- A round is over exactly when it's won, or after three cuts with the knife or five with the cutter. It takes no cut after that. It keeps each cut's true weighing, and never gives a try back (round.stet).
+- A round refuses the same cut twice running, even if the knife has slid along its length. Until it's over, it takes any cut from its tool that puts some point of the road on a different side than the last cut did (cut.stet, round.stet).
+- Once the answer has been shown, that round takes no more cuts and earns no more stars. The end of an animation only brings on the answer if the round is over (play.stet).
+- A win earns three stars at the first try, one at the last, and two in between. Nothing else earns any (round.stet).
+- Adding a round to the record leaves its dish with the better of its old and new stars, and changes no other dish. The record's first unwon dish is the earliest with no stars (record.stet).
+
+## What's checked on every call
+
+The kitchen checks each lunch, and makes another if it fails. It's proved that none is served without passing these checks, but not that one ever passes.
+
+- It's the dish that was ordered, and has that dish's foods, each once and with all of its crumbs (lunch.stet, kitchen.stet).
+- Its answer is a winning cut for that dish's tool, scores 98 or more, and gives each worker some of every food (lunch.stet, kitchen.stet).
+- Some run of key presses takes the tool from its rest to a winning cut, and the resting cut doesn't win. This takes what a press does, `aim.nudged`, as given (reach.stet, kitchen.stet).
+- Every cut in its sweep halves the bread exactly. The first loses, and the last is the answer (kitchen.stet).
+
+No line can be made without a direction. Where one is made from an angle, that's checked at run time, and would panic (cut.stet, vector.stet).
 
 ## What's only tested
 
-- That the kitchen finishes. It tries until a lunch passes, and is tested on 12 seeds of each dish. A hard lunch can hold up the page for half a second or more.
-- That the side which a crumb is counted on is the side where it's drawn. The proofs take the test for sides as given, and the tests compare it with angles, distances and the canvas's pixels.
-- That the page's answer scores 98 or more, that the controls can get close enough to it to win, and that the roaming ring keeps the cheese fair.
+- That the kitchen finishes. It's tested on 12 seeds of each dish. A hard lunch can hold up the page for half a second or more.
+- That the side which a crumb is counted on is the side where it's drawn. The tests read the canvas's pixels.
+- What each press does, that the page's keys make those presses, and that a drag and the slider can reach any cut that the keys can.
+- That the page draws the answer only once the round has stopped taking cuts, and that picking a dish starts the new round on a fresh lunch.
+- That a link goes on serving the same lunch, which is pinned for one seed of each dish.
+- That the roaming ring keeps the cheese fair.
 - That the sentences name the food that was picked, with its own worker and number of crumbs.
 - All that the page shows and does: the scales, the graph, the words, the pointer, the keys, links and saving.
 
 ## How it's made
 
-In site/src, spill.stet flattens a lunch, and line_search.stet and ring_search.stet look for its answer. The line's sweep is the search itself. The ring's is traced backward from the answer, so it leaves out the dead ends. game.stet has the state, paint/ draws the canvas, and app.stet lays out the views.
+In site/src, spill.stet flattens a lunch, and line_search.stet and ring_search.stet look for its answer. The line's sweep is the search itself. The ring's is traced backward from the answer, so it leaves out the dead ends. reach.stet finds key presses that win. round.stet and play.stet have the rules of play, game.stet has the state, paint/ draws the canvas, and app.stet lays out the views.
 
 The page uses Stet's look, icons, dialog, shortcuts, toasts and tooltips. It leaves out these parts:
 

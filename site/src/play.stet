@@ -1,5 +1,5 @@
-// A round, and what the page is showing of it. They're kept together so that no handler can show
-// the answer and then take a cut.
+// A round, and what the page is showing of it. They're kept together so that a round can't take a
+// cut once its answer has been shown.
 import ./cut { Cut }
 import ./lunch { Lunch }
 import ./round { Round }
