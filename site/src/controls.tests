@@ -1,4 +1,4 @@
-import test_tabs { css, wait }
+import test_tabs { BrowserTab, css, wait }
 import ./helpers { drag_on_road, open_lunch }
 
 with test_tabs
@@ -34,4 +34,34 @@ test "a double click for the answer doesn't skip the sweep" {
   tab = open_lunch(:toast)
   tab.double_click("Show answer")
   expect tab.texts(css("h4")) == ["Searching for a fair cut…"]
+}
+
+type Press = click | tap | enter | space
+
+fn press_twice(tab: BrowserTab, button: Str, how: Press) {
+  if how == :click { return tab.double_click(button) }
+  for _ in 0..2 {
+    if how == :tap { tab.tap(button) } else { tab.press_in(button, how.name) }
+    wait(200ms)
+  }
+}
+
+test "a double press does what the button said, and no more, however it's made" {
+  set_time_limit(120s)
+  how = each(Press.all)
+  tab = open_lunch(:toast)
+  tab.set_reduced_motion(true)
+  (main, answer) = (css(".controls .primary"), css(".controls button:not(.primary)"))
+  for (button, label, caption) in [
+    (answer, "Show answer", "Searching for a fair cut…"),
+    (answer, "Skip ahead", "The green cut scores 99"),
+    (answer, "Watch again", "Searching for a fair cut…"),
+    (main, "Another helping", "Nothing weighed yet"),
+    (main, "Cut and weigh", "Your last cut"),
+  ] {
+    expect tab.texts(button) == [label]
+    press_twice(tab, button, how)
+    expect tab.texts(css("h4")) == [caption]
+    wait(600ms)
+  }
 }
