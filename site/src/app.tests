@@ -1,4 +1,4 @@
-import test_tabs { BrowserTab, css, open_tab }
+import test_tabs { BrowserTab, css, open_tab, wait }
 import ./helpers { aim_at_answer, cut_and_wait, open_lunch }
 import ./menu { Dish }
 
@@ -24,7 +24,10 @@ test "picking a dish again doesn't bring back the lunch whose answer was shown" 
   tab = open_lunch(:toast)
   var links = Set<Text?>(), sweeps = Set<Text?>()
   for button in ["Another helping", "Lunch 1: Cheese on toast", "Another helping"] {
-    for step in ["Show answer", "Skip ahead", "Copy a link to this lunch"] { tab.click(step) }
+    for step in ["Show answer", "Skip ahead", "Copy a link to this lunch"] {
+      tab.click(step)
+      wait(600ms)
+    }
 
     links.add(tab.copied())
     sweeps.add(tab.attribute(css(".curve-cheese"), "points"))

@@ -53,6 +53,7 @@ test "the sweep follows a win by itself, and can be skipped and watched again" {
   expect tab.texts(css(".earlier")) == own
   expect shown_shares(tab) == counted_shares(:sandwich, lunch_of(:sandwich).answer)
 
+  wait(600ms)
   tab.click("Watch again")
   expect tab.texts(css("h4")) == ["Searching for a fair cut…"]
   expect curve(tab, "bread") == ["0.0,50.0"]
@@ -74,6 +75,7 @@ test "no key, drag or wait brings back a cut once the answer has been shown" {
   for button in ["Show answer", "Skip ahead", "Watch again"] {
     tab.click(button)
     tab.press("c")
+    wait(600ms)
   }
 
   wait(12s)

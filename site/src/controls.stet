@@ -5,6 +5,10 @@ import ./game
 import ./round { cuts_allowed }
 import ./scales { winning_score }
 
+// A button whose job has just changed takes no press for this long, so that the second half of a
+// double press doesn't do the new job.
+const double_press = 500ms
+
 pub view Controls() {
   <div class="controls">
     <Attempts/>
@@ -28,8 +32,15 @@ view Attempts() {
   </ol>
 }
 
+action toggle_sweep() {
+  skip if running
+
+  game.toggle_sweep()
+  await sleep(double_press)
+}
+
 view AnswerButton() {
-  <button on.click={game.toggle_sweep()}>
+  <button on.click={toggle_sweep()}>
     match game.phase {
       :sweeping => "Skip ahead"
       :finished => "Watch again"
@@ -38,11 +49,18 @@ view AnswerButton() {
   </button>
 }
 
+action serve_next() {
+  skip if running
+
+  game.serve(game.next_dish)
+  await sleep(double_press)
+}
+
+// A mouse can be set to double-click more slowly than `double_press`, so its count is checked too.
 fn press_main_button(event: PointerEvent) {
   if game.is_done {
-    game.serve(game.next_dish)
-  } else if event.click_count < 2 {
-    // The second half of a double click on "Next lunch" mustn't cut the new one.
+    serve_next()
+  } else if not serve_next.running and event.click_count < 2 {
     game.make_cut()
   }
 }

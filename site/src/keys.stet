@@ -22,6 +22,6 @@ pub fn press(event: KeyEvent) {
   move = @listener.press(event, commands) else return
   match move {
     :nudge(way) => game.nudge(way)
-    :weigh => game.make_cut()
+    :weigh => if not event.repeat { game.make_cut() }
   }
 }
