@@ -1,5 +1,5 @@
 import test_tabs { BrowserTab, css, wait }
-import ./helpers { drag_on_road, open_lunch }
+import ./helpers { canvas, drag_on_road, open_lunch, point_on_road }
 
 with test_tabs
 
@@ -64,4 +64,34 @@ test "a double press does what the button said, and no more, however it's made" 
     expect tab.texts(css("h4")) == [caption]
     wait(600ms)
   }
+}
+
+test "a drag that starts as soon as the page asks for a move isn't lost" {
+  tab = open_lunch(:toast)
+  tab.press("c")
+  expect tab.is_visible("Move the cut and try again. You have 2 left.")
+  point_on_road(tab, 100.0, 100.0)
+  tab.pointer_down()
+  wait(2s)
+  point_on_road(tab, 200.0, 100.0)
+  tab.pointer_up()
+  expect tab.is_enabled("Cut and weigh")
+}
+
+test "an arrow that's pressed just after a miss doesn't scroll the road away" {
+  tab = open_lunch(:toast)
+  tab.resize(700, 600)
+  top = tab.bounding_box(canvas).y
+  for key in ["c", "down"] { tab.press(key) }
+
+  wait(500ms)
+  expect tab.bounding_box(canvas).y == top
+}
+
+test "the slider keeps the focus from one try to the next" {
+  tab = open_lunch(:toast)
+  tab.press_in("Angle", "c")
+  wait(2s)
+  tab.press("right")
+  expect tab.value("Angle") == "91"
 }
