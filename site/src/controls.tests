@@ -1,4 +1,4 @@
-import test_tabs { BrowserTab, css, wait }
+import test_tabs { BrowserTab, becomes_true, css, open_tab, wait }
 import ./helpers { canvas, drag_on_road, open_lunch, point_on_road }
 
 with test_tabs
@@ -94,4 +94,55 @@ test "the slider keeps the focus from one try to the next" {
   wait(2s)
   tab.press("right")
   expect tab.value("Angle") == "91"
+}
+
+type Control = handle | keys | slider
+
+fn turn_from_90_to_91(tab: BrowserTab, control: Control) {
+  match control {
+    :handle => drag_on_road(tab, (440.0, 530.0), (436.5, 530.0))
+    :keys => tab.press("e")
+    :slider => if tab.is_enabled("Angle") { tab.type("Angle", "91") }
+  }
+}
+
+table Occasion     | has_try_left: Bool {
+  roller_passing   | true
+  just_missed      | true
+  just_ran_out     | false
+  asked_for_answer | false
+}
+
+// The knife is left where it rests, and no animation has had time to end.
+fn open_at(occasion: Occasion) -> BrowserTab {
+  tab = open_tab("/?lunch=toast&seed=7")
+  tab.set_frame_rate(10)
+  match occasion {
+    :roller_passing => {}
+    :just_missed => cut_at_each(tab, [90])
+    :just_ran_out => cut_at_each(tab, [80, 85, 90])
+    :asked_for_answer => tab.click("Show answer")
+  }
+
+  tab
+}
+
+fn cut_at_each(tab: BrowserTab, angles: [Int]) {
+  for angle in angles {
+    expect becomes_true(3s, () => tab.is_enabled("Angle"))
+    tab.type("Angle", "{angle}")
+    tab.click("Cut and weigh")
+  }
+}
+
+test "every control moves the cut at once if there's a try left, and none does otherwise" {
+  set_time_limit(120s)
+  (occasion, control) = (each(Occasion.all), each(Control.all))
+  tab = open_at(occasion)
+  turn_from_90_to_91(tab, control)
+  expect tab.value("Angle") == (if occasion.has_try_left { "91" } else { "90" })
+
+  made = tab.count(css(".attempts .made"))
+  tab.press("c")
+  expect tab.count(css(".attempts .made")) == made + (if occasion.has_try_left { 1 } else { 0 })
 }
