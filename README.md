@@ -24,6 +24,7 @@ Once you've won, run out of tries or asked for the answer, a green cut sweeps ro
 - On an exact tie, for the page or for a worker, bread comes before cheese, and cheese before pickle.
 - You get three tries with the knife, and five with the cutter. The cut has to be moved between tries, and asking for the answer gives up the rest.
 - Sliding the knife exactly along its own length isn't a move. Half a turn is, since it swaps the shares.
+- While you have a try left, moving the cut ends the roller or the weighing at once.
 - A double press of a button under the road counts as one press, and so does holding C down.
 - Every lunch can be won by the keys alone, and none without moving the tool.
 - A win earns three stars at the first try, one at the last, and two in between. The browser keeps your best for each dish.

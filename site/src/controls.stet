@@ -95,7 +95,7 @@ view Slider() {
           aria-label="Angle"
           min="0"
           max="359"
-          disabled={game.phase != :aiming}
+          disabled={not game.can_aim}
           value={@setting}
           on.input={game.adjust(value)}
         />
@@ -108,7 +108,7 @@ view Slider() {
           aria-label="Radius"
           min={smallest_radius / units_per_millimeter}
           max={largest_radius / units_per_millimeter}
-          disabled={game.phase != :aiming}
+          disabled={not game.can_aim}
           value={@setting}
           on.input={game.adjust(value)}
         />

@@ -99,10 +99,17 @@ pub fn serve(dish: Dish) {
   begin_phase()
 }
 
-// Nobody has to wait for the roller.
+pub live can_aim = @play.can_aim()
+
+// A player with a try left never has to wait for the roller or the scales. Returns false if they
+// have none.
+fn start_aiming() -> Bool {
+  if @can_aim and @phase != :aiming { end_animation() }
+  @can_aim
+}
+
 pub fn take_hold(pointer: Int, grip: Grip) {
-  if @phase == :rolling { end_animation() }
-  if @phase == :aiming { @hold = Hold { pointer, grip } }
+  if start_aiming() { @hold = Hold { pointer, grip } }
 }
 
 pub fn drag(pointer: Int, spot: Vector) {
@@ -114,11 +121,11 @@ pub fn let_go(pointer: Int) {
 }
 
 pub fn nudge(way: Nudge) {
-  if @phase == :aiming { @cut = aim.nudged(@cut, way) }
+  if start_aiming() { @cut = aim.nudged(@cut, way) }
 }
 
 pub fn adjust(setting: Int) {
-  if @phase == :aiming { @cut = aim.with_setting(@cut, setting) }
+  if start_aiming() { @cut = aim.with_setting(@cut, setting) }
 }
 
 pub live can_cut = @play.allows(@cut)

@@ -18,7 +18,7 @@ pub const commands: List<Command<Move>> = [
 var listener = shortcuts.Listener()
 
 pub fn press(event: KeyEvent) {
-  if game.phase != :aiming { return }
+  if not game.can_aim { return }
   move = @listener.press(event, commands) else return
   match move {
     :nudge(way) => game.nudge(way)

@@ -24,6 +24,7 @@ pub fn Play.new(take lunch: Lunch, has_roller: Bool = true) -> Play {
 }
 
 pub fn Play.is_answer_shown(self) -> Bool { @phase is :sweeping | :finished }
+pub fn Play.can_aim(self) -> Bool { not @is_answer_shown() and not @round.is_over() }
 pub fn Play.allows(self, cut: Cut) -> Bool { @phase == :aiming and @round.allows(cut) }
 
 pub fn Play.make_cut(edit self, cut: Cut) -> Bool {

@@ -59,7 +59,7 @@ pub view Stage() {
   <canvas
     role="img"
     aria-label="{game.order.dish.title}, flattened on the road"
-    class.aiming={game.phase == :aiming}
+    class.aiming={game.can_aim}
     class.over-handle={@is_over_handle}
     on.mount={await animate(element)}
     on.pointerdown={if event.button == 0 { game.take_hold(event.id, grip_at(event)) }}
