@@ -124,10 +124,13 @@ fn paint_knob(pen: Pen, spot: Vector, angle: F64, arrows: Int, size: F64) {
 
 // Each worker's name, on that worker's side.
 pub fn paint_tags(pen: Pen, cut: Cut, zoom: F64) {
+  for (worker, spot) in tag_centers(cut, zoom) { paint_tag(pen, worker, spot, zoom) }
+}
+
+fn tag_centers(cut: Cut, zoom: F64) -> List<(Worker, Vector)> {
   (spot, toward_mo) = tag_place(cut, tag_margin * zoom)
   gap = (10.0 + 23.0 * toward_mo.x.abs() + 11.0 * toward_mo.y.abs()) * zoom
-  paint_tag(pen, :mo, spot + toward_mo * gap, zoom)
-  paint_tag(pen, :bert, spot - toward_mo * gap, zoom)
+  [(:mo, spot + toward_mo * gap), (:bert, spot - toward_mo * gap)]
 }
 
 // Returns a spot on the cut that's in view, and the direction of Mo's side from there. On a line
