@@ -1,3 +1,4 @@
+import ../cut { Point, Tool }
 import ../vector { line_through, ring_around }
 
 // A tag is 46 mm by 22 before it's zoomed, and the road is 880 by 660.
@@ -17,4 +18,24 @@ test "both names can be read when the knife pivots at the road's edge" {
 
 test "both names can be read beside a wide ring on a phone" {
   expect_readable_tags(:ring(ring_around(road / 2.0, 340.0)), 1.92)
+}
+
+// In millimeters, at least 150 from the road's edge.
+type InnerX = Int where 150 <= it <= 730
+type InnerY = Int where 150 <= it <= 510
+
+test "both names can be read for any cut that comes well onto the road" (
+  tool: Tool,
+  center: Point,
+  x: InnerX,
+  y: InnerY,
+) {
+  arm = Vector { x: F64(x), y: F64(y) } - Vector.of(center)
+  for zoom in [1.0, 1.5, 2.0] {
+    if tool == :knife {
+      expect_readable_tags(:line(line_through(Vector.of(center), arm.angle())), zoom)
+    } else if 50.0 <= arm.length() <= 360.0 {
+      expect_readable_tags(:ring(ring_around(Vector.of(center), arm.length())), zoom)
+    }
+  }
 }
