@@ -127,30 +127,36 @@ pub fn paint_tags(pen: Pen, cut: Cut, zoom: F64) {
   for (worker, spot) in tag_centers(cut, zoom) { paint_tag(pen, worker, spot, zoom) }
 }
 
+// The tags go at the first place along the cut where they're least cramped by the road's edge.
 fn tag_centers(cut: Cut, zoom: F64) -> List<(Worker, Vector)> {
-  (spot, toward_mo) = tag_place(cut, tag_margin * zoom)
-  gap = (10.0 + 23.0 * toward_mo.x.abs() + 11.0 * toward_mo.y.abs()) * zoom
-  [(:mo, spot + toward_mo * gap), (:bert, spot - toward_mo * gap)]
+  pairs = places_along(cut).map(((spot, toward_mo)) => {
+    gap = (10.0 + 23.0 * toward_mo.x.abs() + 11.0 * toward_mo.y.abs()) * zoom
+    (spot + toward_mo * gap, spot - toward_mo * gap)
+  })
+
+  (mo, bert) = pairs.min_by(pair => missing_margin(pair.0, zoom) + missing_margin(pair.1, zoom))
+    else panic("every cut has places along it")
+  [(:mo, mo), (:bert, bert)]
 }
 
-// Returns a spot on the cut that's in view, and the direction of Mo's side from there. On a line
-// it's near the road's edge, where it covers the least food.
-fn tag_place(cut: Cut, margin: F64) -> (Vector, Vector) {
+fn missing_margin(spot: Vector, zoom: F64) -> F64 {
+  max(0.0, tag_margin * zoom - spot.distance_to_edge())
+}
+
+// Spots on the cut, each with the direction of Mo's side. A ring's start at its top. A line's start
+// off the road, so that its tags end up near the edge, where they cover the least food.
+fn places_along(cut: Cut) -> List<(Vector, Vector)> {
   center = Vector.of(cut.center())
   match cut {
     :line(line) => {
       along = Vector.toward(angle_of(line))
-      var spot = center
-      while (spot - along).distance_to_edge() > margin { spot -= along }
-      (spot, along.quarter_turn())
+      millimeters = (2.0 * far).to_int_clamped()
+      List.filled_by(millimeters, i => (center + along * (F64(i) - far), along.quarter_turn()))
     }
-    :ring(ring) => {
-      inwards = List.filled_by(360, degree => Vector.toward(F64(degree + 90).to_radians()))
-      inward = inwards.first_where(
-        way => (center - way * radius_of(ring)).distance_to_edge() > 2.0 * margin
-      ) else inwards[0]
+    :ring(ring) => List.filled_by(360, degree => {
+      inward = Vector.toward(F64(degree + 90).to_radians())
       (center - inward * radius_of(ring), inward)
-    }
+    })
   }
 }
 
