@@ -9,6 +9,10 @@ pub type Phase = rolling | aiming | weighing | sweeping | finished
 pub type Play { pub readonly round: Round, pub readonly phase: Phase }
   // The player is never left aiming with no cut to make.
   claim if @phase is :rolling | :aiming { not @round.is_over() }
+  // The round is never swapped for another, which would give its tries back.
+  claim every method {
+    identical(@round.lunch, old @round.lunch) and @round.attempts.starts_with(old @round.attempts)
+  }
   // Once the answer has been shown, there's no way back, and no more cuts or stars.
   claim every method {
     if (old @phase) is :sweeping | :finished {
@@ -30,7 +34,9 @@ pub fn Play.allows(self, cut: Cut) -> Bool { @phase == :aiming and @round.allows
 pub fn Play.make_cut(edit self, cut: Cut) -> Bool {
   claim result == (old @phase == :aiming and (old @round).allows(cut))
   claim if result {
-    @phase == :weighing and @round.attempts.last()?.cut == cut
+    @phase == :weighing
+      and @round.attempts.size == old @round.attempts.size + 1
+      and @round.attempts.last()?.cut == cut
   } else {
     identical(self, old self)
   }
@@ -51,6 +57,9 @@ pub fn Play.end_animation(edit self) {
     @phase == :aiming
   }
 
+  // The sweep is never left out, and it ends at the answer.
+  claim (@phase == :finished) == old @is_answer_shown()
+
   @phase = match @phase {
     :weighing if @round.is_over() => :sweeping
     :rolling | :aiming | :weighing => :aiming
@@ -61,6 +70,7 @@ pub fn Play.end_animation(edit self) {
 // Starting the sweep gives up any cuts that are left.
 pub fn Play.toggle_sweep(edit self) {
   claim @is_answer_shown() and identical(@round, old @round)
+  claim (@phase == :sweeping) != (old @phase == :sweeping)
 
   @phase = if @phase == :sweeping { :finished } else { :sweeping }
 }
