@@ -9,6 +9,11 @@ pub fn mood_of(worker: Worker, splits: [Split]) -> Mood {
   claim (result is :short_of(_))
     == any split in splits { split.part_for(worker).is_under(enough()) }
 
+  // Nobody calls a cut fair unless both workers have at least 46% of everything.
+  claim (result == :pleased)
+    == (not splits.is_empty()
+      and every split in splits { not split.smaller_part().is_under(enough()) })
+
   // They never complain about one food while having a smaller part of another.
   claim if result is :short_of(food) {
     any split in splits { split.food == food and got_least_of(worker, split, splits) }
