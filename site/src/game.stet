@@ -13,7 +13,7 @@ import ./vector { Vector }
 // The pointer that pressed last has the tool.
 type Hold { pointer: Int, grip: Grip }
 
-live saved = storage.slot("record", Record {})
+live saved = storage.slot("record", Record())
 pub live record = @saved.value
 
 pub var order = linked_order() else fresh_order(@record.first_unwon() else :toast)

@@ -3,9 +3,12 @@ import json { Json }
 import ./menu { Dish }
 import ./round { Round, Stars }
 
-// Dishes are saved by name, so that the menu can be reordered.
-pub data Record { stars: Map<Text, Stars> = Map() }
+// Dishes are saved by name, so that the menu can be reordered. Other files can only change the
+// stars by `award`.
+pub type Record { stars: Map<Text, Stars> = Map() }
 pub Record is Json
+
+pub fn Record.new() -> Record { Record {} }
 
 pub fn Record.stars_for(self, dish: Dish) -> Stars { @stars.get(dish.name) else 0 }
 
