@@ -8,6 +8,13 @@ It's a web page written in Stet, whose pages are experimental. It has only been 
     stet prove
     stet test           # needs Chromium
 
+## Questions for the owner
+
+- Should the kitchen turn away a lunch whose bread and cheese hardly overlap? In about one in a thousand, five crumbs of cheese or fewer are on the bread, and in `/?lunch=ploughmans&seed=603740` none are. They're served, since a check would change what their links serve.
+- Is it all right that the page freezes while a lunch is made? One of the hardest, `/?lunch=club&seed=501982`, takes nearly two seconds in a development build. It could be made between frames, behind a notice.
+- Should a round in play be protected? A reload, or a press on any dish, throws it away, and **Show answer** gives up its tries. None of them asks first.
+- Should half a turn, or going back to an earlier cut than the last, cost a try? Both do, though they tell the player next to nothing.
+
 ## How to play
 
 Drag anywhere on the road to move the cut. Drag an outer handle to turn the knife, or the rim to resize the cutter. Then press **Cut and weigh**. By keyboard, the arrows move, Q and E turn or resize, and C cuts.
@@ -43,14 +50,16 @@ Sides and scores:
 - No food is divided less fairly than the one that's picked as least fair, and the cut's score is that food's score (scales.stet, round.stet).
 - A worker complains exactly when they have under 46% of something, and never about one food while having a smaller part of another (mood.stet).
 - In both of those, an exact tie goes to the earlier food.
+- A worker is pleased with a cut exactly when both have at least 46% of everything (mood.stet).
 
 Tries and stars:
 
 - A round is over exactly when it's won, or after three cuts with the knife or five with the cutter. It takes no cut after that. It keeps each cut's true weighing, and never gives a try back (round.stet).
 - A round refuses the same cut twice running, even if the knife has slid along its length. Until it's over, it takes any cut from its tool that puts some point of the road on a different side than the last cut did (cut.stet, round.stet).
+- No cut, animation or request for the answer swaps the round for another, and each cut spends exactly one try. The answer always starts with the sweep (play.stet).
 - Once the answer has been shown, that round takes no more cuts and earns no more stars. The end of an animation only brings on the answer if the round is over (play.stet).
 - A win earns three stars at the first try, one at the last, and two in between. Nothing else earns any (round.stet).
-- Adding a round to the record leaves its dish with the better of its old and new stars, and changes no other dish. The record's first unwon dish is the earliest with no stars (record.stet).
+- Adding a round to the record leaves its dish with the better of its old and new stars, and changes no other dish. No other file can write a record's stars. The record's first unwon dish is the earliest with no stars (record.stet).
 
 ## What's checked on every call
 
@@ -65,12 +74,13 @@ No line can be made without a direction. Where one is made from an angle, that's
 
 ## What's only tested
 
-- That the kitchen finishes. It's tested on 12 seeds of each dish. A hard lunch can hold up the page for half a second or more.
+- That the kitchen finishes. It's tested on 12 seeds of each dish.
 - That the side which a crumb is counted on is the side where it's drawn. The tests read the canvas's pixels.
 - What each press does, that the page's keys make those presses, and that a drag and the slider can reach any cut that the keys can.
 - That the page draws the answer only once the round has stopped taking cuts, and that picking a dish starts the new round on a fresh lunch.
 - That a link goes on serving the same lunch, which is pinned for one seed of each dish.
 - That the roaming ring keeps the cheese fair.
+- That some cheese lands on the bread, for one seed of each dish.
 - That the sentences name the food that was picked, with its own worker and number of crumbs.
 - All that the page shows and does: the scales, the graph, the words, the pointer, the keys, links and saving.
 
