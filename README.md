@@ -8,16 +8,11 @@ It's a web page written in Stet, whose pages are experimental. It has only been 
     stet prove
     stet test           # needs Chromium
 
-## Questions for the owner
-
-- Should the kitchen turn away a lunch whose bread and cheese hardly overlap? In about one in a thousand, five crumbs of cheese or fewer are on the bread, and in `/?lunch=ploughmans&seed=603740` none are. They're served, since a check would change what their links serve.
-- Is it all right that the page freezes while a lunch is made? One of the hardest, `/?lunch=club&seed=501982`, takes nearly two seconds in a development build. It could be made between frames, behind a notice.
-- Should a round in play be protected? A reload, or a press on any dish, throws it away, and **Show answer** gives up its tries. None of them asks first.
-- Should half a turn, or going back to an earlier cut than the last, cost a try? Both do, though they tell the player next to nothing.
-
 ## How to play
 
 Drag anywhere on the road to move the cut. Drag an outer handle to turn the knife, or the rim to resize the cutter. Then press **Cut and weigh**. By keyboard, the arrows move, Q and E turn or resize, and C cuts.
+
+If you're stuck, switch on the **Bread guide**, or press G. For the price of a star, it holds the bread halved while you hunt for the rest. Press a used try's box to look back at that cut.
 
 Once you've won, run out of tries or asked for the answer, a green cut sweeps round to a fair one, and keeps the bread halved all the way.
 
@@ -29,14 +24,41 @@ Once you've won, run out of tries or asked for the answer, a green cut sweeps ro
 - After each cut, the page names the least fair food, and says who got more of it and by how many crumbs. That's the food whose smaller share is the smallest part of its total, however slight the difference.
 - A worker complains only when they have under 46% of something, and then about the food that they got the smallest part of.
 - On an exact tie, for the page or for a worker, bread comes before cheese, and cheese before pickle.
-- You get three tries with the knife, and five with the cutter. The cut has to be moved between tries, and asking for the answer gives up the rest.
-- Sliding the knife exactly along its own length isn't a move. Half a turn is, since it swaps the shares.
+- You get three tries with the knife, and five with the cutter. Asking for the answer gives up the rest.
+- A cut that's already been weighed in this round is refused at no cost, and the page says which it was. Sliding the knife exactly along its own length doesn't make a new cut. Half a turn does, since it swaps the shares.
+- Nothing asks before ending a round: not a reload, a press on a dish, or **Show answer**.
 - While you have a try left, moving the cut ends the roller or the weighing at once.
 - A double press of a button under the road counts as one press, and so does holding C down.
-- Every lunch can be won by the keys alone, and none without moving the tool.
-- A win earns three stars at the first try, one at the last, and two in between. The browser keeps your best for each dish.
+- Every lunch can be won by the keys alone, and none without moving the tool. The guide's own shift counts as a move, even if it happens to win.
+- A win earns three stars at the first try, one at the last, and two in between. Once the guide has been on in a round, it earns one fewer, but at least one. The browser keeps your best for each dish.
 - Every dish is open from the start, and is flattened afresh each time it's picked. Unless you're at a linked lunch, a reload serves the first dish that you haven't won.
 - The link button copies an address that serves the very same lunch. A linked lunch may be replayed, and earns stars like any other.
+
+The bread guide:
+
+- It starts off at each lunch, can be switched while there's a try left, and costs no try. Switching it off leaves the tool where it is. Holding G down switches it once, and switching it ends a drag.
+- While it's on, the tool keeps the bread halved: 450 crumbs each, give or take four. The same angle or center always gives the same cut. Nothing is weighed until you cut.
+- With the knife you choose only the angle, in whole degrees, by any drag, the slider, or Q and E. The arrows don't move it, though they still work a slider that has the focus.
+- With the ring you choose only the center, by any drag or the arrows. The slider shows the radius but is disabled, and Q and E do nothing.
+- Where no ring can halve the bread, the nearest size is shown, the page says why, and a cut is refused at no cost.
+
+Looking back:
+
+- Pressing a used try's box picks it, and a new cut picks itself. The verdict, workers, scales and dashed mark are all about the picked try.
+- While there's a try left, the press also switches the guide off, and puts the tool exactly on that cut.
+- Once the answer is shown, it changes only the verdict, the dashed mark and the "was" figures.
+
+These must always hold:
+
+1. Every cut weighed with the guide on gives each worker at least 446 crumbs of bread, and is scored like any other.
+2. A round in which the guide was ever on never earns three stars.
+3. Looking back and switching the guide never spend, return or alter a try, and no round weighs the same cut twice.
+4. Every link goes on serving the same lunch, and saved stars are kept.
+
+## Limits
+
+- Lunches that hardly overlap are served. In about one in a thousand, five crumbs of cheese or fewer are on the bread, and in `/?lunch=ploughmans&seed=603740` none are.
+- The page freezes briefly while a lunch is made. One of the hardest, `/?lunch=club&seed=501982`, takes nearly two seconds in a development build.
 
 ## What's proved
 
