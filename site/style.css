@@ -119,6 +119,7 @@ nav { display: flex; gap: 6px }
 .commentary p { margin: 4px 0 0; font-size: 0.93rem; line-height: 1.35 }
 .commentary .won { color: var(--fair) }
 .hint { color: var(--muted-foreground) }
+.refusal { color: var(--sign) }
 
 .scales { display: grid; gap: 8px; padding-top: 12px; border-top: 1px solid #3a3d44 }
 

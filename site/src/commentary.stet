@@ -20,10 +20,20 @@ pub view Commentary() {
     }
     if game.is_done {
       <p class="hint">{explanation(game.round.tool())}</p>
-    } else if game.round.attempts.size > 0 and not game.round.is_over() {
-      <p class="hint">"Move the cut and try again. You have {game.round.cuts_left()} left."</p>
+    } else if game.can_aim {
+      <Advice/>
     }
   </div>
+}
+
+view Advice() {
+  live left = game.round.cuts_left()
+
+  if game.repeated is some(index) {
+    <p class="refusal">"Already weighed as Cut {index + 1}. You have {@left} left."</p>
+  } else if game.round.attempts.size > 0 {
+    <p class="hint">"Move the cut and try again. You have {@left} left."</p>
+  }
 }
 
 pub view Tips() {

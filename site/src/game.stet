@@ -27,6 +27,9 @@ pub var cut = @round.tool().resting_cut()
 pub var progress = 0.0
 var hold: Hold? = none
 
+// This is true from a cut until the player's next move or press.
+var has_just_cut = false
+
 // Once the answer is on show, no more cuts can be made.
 pub live is_done = @play.is_answer_shown()
 
@@ -104,6 +107,7 @@ pub live can_aim = @play.can_aim()
 // A player with a try left never has to wait for the roller or the scales. Returns false if they
 // have none.
 fn start_aiming() -> Bool {
+  @has_just_cut = false
   if @can_aim and @phase != :aiming { end_animation() }
   @can_aim
 }
@@ -130,8 +134,12 @@ pub fn adjust(setting: Int) {
 
 pub live can_cut = @play.allows(@cut)
 
+// The try that a cut here would repeat. Saying so straight after a cut would read as its refusal.
+pub live repeated = if @has_just_cut { none } else { @round.find_attempt(@cut) }
+
 pub fn make_cut() {
-  if not @play.make_cut(@cut) { return }
+  @has_just_cut = @play.make_cut(@cut)
+  if not @has_just_cut { return }
   begin_phase()
   played = @round
   if played.is_won() { @saved.change(it => it.award(played)) }

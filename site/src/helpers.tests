@@ -73,6 +73,16 @@ pub fn cut_and_wait(tab: BrowserTab) {
   wait(2900ms)
 }
 
+// Leaves the tool's center where it lies, and cuts at each angle or radius.
+pub fn cut_at_settings(tab: BrowserTab, settings: [Int]) {
+  for setting in settings {
+    tab.type(css(".slider input"), "{setting}")
+    tab.click("Cut and weigh")
+  }
+}
+
+pub fn shown_scores(tab: BrowserTab) -> List<Text> { tab.texts(css(".attempts b")) }
+
 // The crumbs of each food that the scales show for Mo and for Bert.
 pub fn shown_shares(tab: BrowserTab) -> List<Text> { tab.texts(css(".balances b")) }
 

@@ -1,5 +1,8 @@
 import test_tabs { css, wait }
-import ./helpers { aim_at_answer, counted_shares, cut_and_wait, open_lunch, shown_shares }
+import ./helpers {
+  aim_at_answer, counted_shares, cut_and_wait, cut_at_settings, open_link, open_lunch, shown_scores,
+  shown_shares,
+}
 import ./menu { Dish }
 
 with test_tabs
@@ -32,9 +35,25 @@ test "the same cut isn't charged twice" {
   wait(2s)
   tab.press("enter")
   expect tab.texts(css(".attempts b")) == ["69", "–", "–"]
+  expect tab.is_visible("Already weighed as Cut 1. You have 2 left.")
   tab.type("Angle", "91")
   cut_and_wait(tab)
   expect tab.count(css(".attempts .made")) == 2
+}
+
+test "any earlier cut is refused by its number, but half a turn is a new cut" {
+  tab = open_link("/?lunch=sandwich&seed=1")
+  cut_at_settings(tab, [38, 60])
+  for (angle, number) in [(38, 1), (60, 2)] {
+    tab.type("Angle", "{angle}")
+    tab.press("c")
+    expect tab.is_visible("Already weighed as Cut {number}. You have 1 left.")
+    expect shown_scores(tab) == ["73", "31", "–"] and tab.is_disabled("Cut and weigh")
+  }
+
+  cut_at_settings(tab, [218])
+  expect shown_scores(tab) == ["73", "31", "73"]
+  expect shown_shares(tab) == ["Mo: 332", "Bert: 568", "Mo: 381", "Bert: 219"]
 }
 
 test "every dish can be won with the page's own controls, and leads to the next" {

@@ -2,11 +2,15 @@ import ./cut { Tool }
 import ./helpers { corner_ring, heaped_pickled, heaped_toast, upright }
 import ./menu { Dish }
 
-// Only the middle one is fair, for either tool.
+// Only the middle one is fair, for either tool. There are enough others to use up the cutter's
+// tries.
 table Place | distance: Int {
+  nearest   | 500
+  nearer    | 1200
   near      | 1500
   middle    | 2500
   far       | 3500
+  farthest  | 3600
 }
 
 type Step = cut_at(Place) | cut_and_wait(Place) | wait | press_answer
@@ -21,7 +25,7 @@ type Model {
 }
 
 fn Model.cut_at(edit self, place: Place) -> Bool {
-  if @is_busy or @has_seen_answer or @made.last() == place { return false }
+  if @is_busy or @has_seen_answer or @made.has(place) { return false }
   @made.push(place)
   @is_busy = true
   if place == :middle {

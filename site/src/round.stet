@@ -34,8 +34,10 @@ pub type Round { pub readonly lunch: Lunch, pub readonly attempts: List<Attempt>
   }
   // Nothing comes after a winning cut, so a win can't be lost.
   claim every i in 1..@attempts.size { @attempts[i - 1].score < winning_score }
-  // The cut has to move between tries.
-  claim every i in 1..@attempts.size { not @attempts[i - 1].cut.is_same_as(@attempts[i].cut) }
+  // No cut is weighed twice.
+  claim every later in 0..@attempts.size {
+    every earlier in 0..later { not @attempts[earlier].cut.is_same_as(@attempts[later].cut) }
+  }
   // The lunch never changes, and no try is ever altered or given back.
   claim every method {
     identical(@lunch, old @lunch) and @attempts.starts_with(old @attempts)
@@ -67,17 +69,27 @@ pub fn Round.is_won(self) -> Bool {
   @attempts.last() is some(last) and last.score >= winning_score
 }
 
+// The index of the try that has already weighed this cut.
+pub fn Round.find_attempt(self, cut: Cut) -> Size? {
+  claim if result is some(index) {
+    index < @attempts.size and @attempts[index].cut.is_same_as(cut)
+  } else {
+    every attempt in @attempts { not attempt.cut.is_same_as(cut) }
+  }
+
+  @attempts.find_where(attempt => attempt.cut.is_same_as(cut))
+}
+
 // The same cut twice would only waste a try.
 pub fn Round.allows(self, cut: Cut) -> Bool {
-  is_repeat = @attempts.last() is some(last) and last.cut.is_same_as(cut)
-  not @is_over() and cut.tool() == @tool() and not is_repeat
+  not @is_over() and cut.tool() == @tool() and @find_attempt(cut) is none
 }
 
 // Weighs the cut and keeps it. It's refused if the round is over, if it's from the wrong tool, or
-// if it hasn't moved.
+// if it's been weighed before.
 pub fn Round.make_cut(edit self, cut: Cut) -> Bool {
-  spec has_moved = not ((old @attempts).last() is some(last) and last.cut.is_same_as(cut))
-  claim result == (not old @is_over() and cut.tool() == old @tool() and has_moved)
+  spec is_new = every attempt in old @attempts { not attempt.cut.is_same_as(cut) }
+  claim result == (not old @is_over() and cut.tool() == old @tool() and is_new)
   claim if result {
     @attempts.size == old @attempts.size + 1 and @attempts.last()?.cut == cut
   } else {

@@ -23,7 +23,7 @@ test "an earlier win earns more stars" {
 }
 
 test "a fourth cut comes too late" {
-  round = played([fair_to_bread, fair_to_cheese, fair_to_bread, fair])
+  round = played([fair_to_bread, fair_to_cheese, helpers.upright(500), fair])
   expect round.is_over() and round.stars() == 0
 }
 
@@ -32,9 +32,9 @@ test "a cut after a win, or from the wrong tool, is refused" {
   expect played([Tool.cutter.resting_cut()]).attempts.is_empty()
 }
 
-test "a cut that hasn't moved is refused, but an earlier one may be tried again" {
+test "a cut that's been weighed is refused, whether it was the last or an earlier one" {
   expect played([fair_to_bread, fair_to_bread]).attempts.size == 1
-  expect played([fair_to_bread, fair_to_cheese, fair_to_bread]).attempts.size == 3
+  expect played([fair_to_bread, fair_to_cheese, fair_to_bread]).attempts.size == 2
 }
 
 fn stars_with_cutter(misses: Int) -> Stars {
