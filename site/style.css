@@ -9,6 +9,7 @@
   --mo: #5cc8ff;
   --bert: #ff8fa8;
   --fair: #4be3ac;
+  --picked: #d5d8de;
   --bread: #f3e4c4;
   --cheese: #ffb31c;
   --pickle: #8ac943;
@@ -116,8 +117,10 @@ nav { display: flex; gap: 6px }
 
 .commentary { min-height: 7rem }
 .commentary h3 { margin: 0; font-size: 1.15rem; font-weight: 700 }
+.commentary h3 small { padding: 2px 6px; border-radius: 5px; background: var(--picked); color: var(--ink); font-size: 0.8rem; vertical-align: 2px }
 .commentary p { margin: 4px 0 0; font-size: 0.93rem; line-height: 1.35 }
 .commentary .won { color: var(--fair) }
+.won { --picked: var(--fair) }
 .hint { color: var(--muted-foreground) }
 .refusal { color: var(--sign) }
 
@@ -135,15 +138,18 @@ nav { display: flex; gap: 6px }
 /* The controls under the road. */
 
 .controls { display: flex; flex-wrap: wrap; align-items: center; gap: 10px; margin-top: 12px }
-.controls button { flex: 1 0 7.5em; padding-inline: 6px; min-height: 46px }
+.controls > button { flex: 1 0 7.5em; padding-inline: 6px; min-height: 46px }
 .controls .primary { flex-basis: 9em; background: var(--sign); color: var(--ink); font-size: 1.05rem; font-weight: 700 }
 
 .attempts { display: flex; flex: 2 0 170px; gap: 4px; margin: 0; padding: 0; list-style: none }
 
-.attempts li {
+.attempts li { flex: 1; margin: 0 }
+
+.attempt {
   display: grid;
-  flex: 1;
-  margin: 0;
+  justify-content: stretch;
+  gap: 0;
+  width: 100%;
   padding: 4px 0;
   border: 1px dashed #5b5e66;
   border-radius: 7px;
@@ -152,9 +158,11 @@ nav { display: flex; gap: 6px }
   text-align: center;
 }
 
-.attempts small { font-size: 0.72rem }
+.attempts small { color: inherit; font-size: 0.72rem }
 .attempts .made { border-style: solid; color: var(--foreground) }
+.attempts .made:hover { border-color: var(--sign) }
 .attempts .won { border-color: var(--fair); color: var(--fair) }
+.attempts [aria-current="true"] { background: var(--picked); color: var(--ink) }
 
 .slider { display: grid; flex: 5 0 170px; grid-template-columns: auto minmax(0, 1fr) 3.8em; align-items: center; gap: 8px; padding: 0 6px }
 .slider input { width: 100% }

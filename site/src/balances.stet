@@ -8,12 +8,14 @@ const steepest_tilt = 5.0
 live caption: Text = match game.phase {
   :sweeping => "Searching for a fair cut…"
   :finished => "The green cut scores {scales.score(game.round.lunch.portions, game.swept_cut)}"
-  else => if game.splits.is_empty() { "Nothing weighed yet" } else { "Your last cut" }
+  _ if game.splits.is_empty() => "Nothing weighed yet"
+  _ if game.picked + 1 == game.round.attempts.size => "Your last cut"
+  else => "Looking back at Cut {game.picked + 1}"
 }
 
 // While the sweep has the scales, the player's own figures stay beside it.
 live players_splits: List<Split> = if game.is_done {
-  game.round.attempts.last()?.splits else []
+  game.picked_attempt?.splits else []
 } else {
   []
 }

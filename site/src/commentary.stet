@@ -6,8 +6,12 @@ import ./scales { Split, least_fair, least_fair_percent, winning_score }
 
 pub view Commentary() {
   <div class="commentary" role="status">
-    if game.round.attempts.last() is some(attempt) {
-      <h3 class.won={game.round.is_won()}>{headline(attempt)}</h3>
+    if game.picked_attempt is some(attempt) {
+      <h3 class.won={attempt.score >= winning_score}>
+        <small>"Cut {game.picked + 1}"</small>
+        " "
+        <span>{headline(attempt)}</span>
+      </h3>
       if least_fair(attempt.splits) is some(split) { <p>{complaint(split)}</p> }
     } else if game.is_done {
       <h3>"Here's how it's done"</h3>

@@ -21,12 +21,23 @@ pub view Controls() {
 view Attempts() {
   <ol class="attempts" aria-label="Your cuts">
     for index in 0..cuts_allowed(game.round.tool()) {
-      score = game.round.attempts.get(index)?.score
-      <li class.made={score is not none} class.won={(score else 0) >= winning_score}>
-        <small>"Cut {index + 1}"</small>
-        <b>
-          if score is some(points) { "{points}" } else { "–" }
-        </b>
+      label = "Cut {index + 1}"
+      <li>
+        if game.round.attempts.get(index) is some(attempt) {
+          <button
+            class="plain attempt made"
+            class.won={attempt.score >= winning_score}
+            aria-label={label}
+            aria-describedby="score-{index}"
+            aria-current={index == game.picked}
+            on.click={game.look_back(index)}
+          >
+            <small>{label}</small>
+            <b id="score-{index}">"{attempt.score}"</b>
+          </button>
+        } else {
+          <div class="attempt"><small>{label}</small><b>"–"</b></div>
+        }
       </li>
     }
   </ol>

@@ -21,6 +21,8 @@ pub var serving = kitchen.serve(@order.dish, @order.seed)
 var play = Play(@serving.lunch, has_roller: likes_motion())
 pub live round = @play.round
 pub live phase = @play.phase
+pub live picked = @play.picked
+pub live picked_attempt = @play.picked_attempt()
 pub var cut = @round.tool().resting_cut()
 
 // How much of a timed phase has passed, from 0 to 1.
@@ -45,7 +47,7 @@ pub live swept_cut = @serving.sweep[@sweep_step]
 pub live splits = if @is_done {
   weigh(@round.lunch.portions, @swept_cut)
 } else {
-  @round.attempts.last()?.splits else []
+  @picked_attempt?.splits else []
 }
 
 // A win moves on to the next dish, if there is one.
@@ -130,6 +132,12 @@ pub fn nudge(way: Nudge) {
 
 pub fn adjust(setting: Int) {
   if start_aiming() { @cut = aim.with_setting(@cut, setting) }
+}
+
+pub fn look_back(index: Size) {
+  @play.look_back(index)
+  @hold = none
+  if start_aiming() { @cut = @round.attempts[index].cut }
 }
 
 pub live can_cut = @play.allows(@cut)

@@ -2,11 +2,17 @@
 // cut once its answer has been shown.
 import ./cut { Cut }
 import ./lunch { Lunch }
-import ./round { Round }
+import ./round { Attempt, Round }
 
 pub type Phase = rolling | aiming | weighing | sweeping | finished
 
-pub type Play { pub readonly round: Round, pub readonly phase: Phase }
+// `picked` is the index of the try that the page is telling the player about.
+pub type Play {
+  pub readonly round: Round,
+  pub readonly phase: Phase,
+  pub readonly picked: Size = 0,
+}
+  claim @round.attempts.is_empty() or @picked < @round.attempts.size
   // The player is never left aiming with no cut to make.
   claim if @phase is :rolling | :aiming { not @round.is_over() }
   // The round is never swapped for another, which would give its tries back.
@@ -30,6 +36,7 @@ pub fn Play.new(take lunch: Lunch, has_roller: Bool = true) -> Play {
 pub fn Play.is_answer_shown(self) -> Bool { @phase is :sweeping | :finished }
 pub fn Play.can_aim(self) -> Bool { not @is_answer_shown() and not @round.is_over() }
 pub fn Play.allows(self, cut: Cut) -> Bool { @phase == :aiming and @round.allows(cut) }
+pub fn Play.picked_attempt(self) -> Attempt? { @round.attempts.get(@picked) }
 
 pub fn Play.make_cut(edit self, cut: Cut) -> Bool {
   claim result == (old @phase == :aiming and (old @round).allows(cut))
@@ -37,13 +44,23 @@ pub fn Play.make_cut(edit self, cut: Cut) -> Bool {
     @phase == :weighing
       and @round.attempts.size == old @round.attempts.size + 1
       and @round.attempts.last()?.cut == cut
+      and @picked == old @round.attempts.size
   } else {
     identical(self, old self)
   }
 
   if not @allows(cut) { return false }
   @phase = :weighing
+  @picked = @round.attempts.size
   @round.make_cut(cut)
+}
+
+pub fn Play.look_back(edit self, index: Size) {
+  require index < @round.attempts.size
+  claim @picked == index and @phase == old @phase
+  claim identical(@round.attempts, old @round.attempts) and @round.stars() == old @round.stars()
+
+  @picked = index
 }
 
 // Moves on from the roller, the weighing or the sweep. The other phases wait for the player.

@@ -13,7 +13,7 @@ table Place | distance: Int {
   farthest  | 3600
 }
 
-type Step = cut_at(Place) | cut_and_wait(Place) | wait | press_answer
+type Step = cut_at(Place) | cut_and_wait(Place) | wait | press_answer | look_back(u8)
 
 // README.md's rules for tries, the answer and stars, without any of the page's code.
 type Model {
@@ -22,11 +22,13 @@ type Model {
   made: List<Place> = [],
   has_seen_answer: Bool = false,
   stars: Int = 0,
+  picked: Place? = none,
 }
 
 fn Model.cut_at(edit self, place: Place) -> Bool {
   if @is_busy or @has_seen_answer or @made.has(place) { return false }
   @made.push(place)
+  @picked = place
   @is_busy = true
   if place == :middle {
     @stars = if @made.size == 1 { 3 } else if @made.size == @tries { 1 } else { 2 }
@@ -71,6 +73,13 @@ test "play follows a plain model of the rules" (tool: Tool, steps: List<Step>) {
       model.has_seen_answer = true
     }
 
+    if step is :look_back(box) and not model.made.is_empty() {
+      index = Int(box) % model.made.size
+      play.look_back(index)
+      model.picked = model.made[index]
+    }
+
+    expect play.picked_attempt()?.cut == model.picked.map(place => cut_with(tool, place))
     expect play.round.cuts_left() == model.tries - model.made.size
     expect play.round.stars() == model.stars
     expect play.is_answer_shown() == model.has_seen_answer

@@ -12,7 +12,7 @@ const handle_reach = 30.0
 // On a canvas that's narrower than this, the handles stop shrinking with the road.
 const roomy_width = 660.0
 
-live last_cut = game.round.attempts.last()?.cut
+live picked_cut = game.picked_attempt?.cut
 
 // Some of the cuts that the sweep has passed through.
 live wake =
@@ -20,9 +20,9 @@ live wake =
 
 live scene: Scene = match game.phase {
   :rolling => :rolling(game.progress)
-  :aiming => :aiming(game.cut, @last_cut)
-  :weighing => :parting(game.cut, game.progress)
-  :sweeping | :finished => :sweeping(game.swept_cut, @wake, @last_cut)
+  :aiming => :aiming(game.cut, @picked_cut)
+  :weighing => :parting(game.cut, game.progress, @picked_cut)
+  :sweeping | :finished => :sweeping(game.swept_cut, @wake, @picked_cut)
 }
 
 fn zoom_at(width: F64) -> F64 { max(1.0, roomy_width / max(width, 100.0)) }

@@ -66,7 +66,7 @@ pub fn paint_edge(pen: Pen, cut: Cut, color: Str, width: F64) {
   pen.stroke()
 }
 
-// A dashed line where the player last cut.
+// A dashed line where the player has cut.
 pub fn paint_scar(pen: Pen, cut: Cut, zoom: F64) {
   pen.save()
   pen.set_line_dash([9.0 * zoom, 7.0 * zoom])

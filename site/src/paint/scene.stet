@@ -14,9 +14,9 @@ const widest_gap = 11.0
 
 pub type Scene =
   | rolling(progress: F64)
-  | aiming(cut: Cut, last_cut: Cut?)
-  | parting(cut: Cut, progress: F64)
-  | sweeping(cut: Cut, wake: List<Cut>, last_cut: Cut?)
+  | aiming(cut: Cut, picked_cut: Cut?)
+  | parting(cut: Cut, progress: F64, picked_cut: Cut?)
+  | sweeping(cut: Cut, wake: List<Cut>, picked_cut: Cut?)
 
 // `zoom` enlarges the handles and labels on a small screen.
 pub type Easel { pen: Pen, ground: Pen, food: Pen, zoom: F64, has_pickle: Bool }
@@ -33,22 +33,25 @@ pub fn Easel.paint(self, scene: Scene) {
   stamp(@pen, @ground)
   match scene {
     :rolling(progress) => @paint_rolling(progress)
-    :aiming(cut, last_cut) => {
-      @paint_divided(cut, blade.steel, last_cut)
+    :aiming(cut, picked_cut) => {
+      @paint_divided(cut, blade.steel, picked_cut)
       blade.paint_handles(@pen, cut, @zoom)
     }
-    :parting(cut, progress) => @paint_parted(cut, widest_gap * (pi * progress.sqrt()).sin())
-    :sweeping(cut, wake, last_cut) => {
+    :parting(cut, progress, picked_cut) => {
+      @paint_parted(cut, widest_gap * (pi * progress.sqrt()).sin())
+      if picked_cut is some(picked) and picked != cut { blade.paint_scar(@pen, picked, @zoom) }
+    }
+    :sweeping(cut, wake, picked_cut) => {
       blade.paint_wake(@pen, wake)
-      @paint_divided(cut, blade.mint, last_cut)
+      @paint_divided(cut, blade.mint, picked_cut)
     }
   }
 }
 
-fn Easel.paint_divided(self, cut: Cut, color: Str, last_cut: Cut?) {
+fn Easel.paint_divided(self, cut: Cut, color: Str, picked_cut: Cut?) {
   blade.tint_sides(@pen, cut)
   stamp(@pen, @food)
-  if last_cut is some(last) { blade.paint_scar(@pen, last, @zoom) }
+  if picked_cut is some(picked) { blade.paint_scar(@pen, picked, @zoom) }
   blade.paint_edge(@pen, cut, color, 3.0 * @zoom)
   blade.paint_tags(@pen, cut, @zoom)
 }

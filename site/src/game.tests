@@ -1,0 +1,101 @@
+// These test looking back at a try, on the page.
+import test_tabs { BrowserTab, css, wait }
+import ./helpers {
+  color_on_road, cut_at_settings, drag_on_road, open_link, point_on_road, shown_scores,
+  shown_shares,
+}
+
+with test_tabs
+
+fn verdict(tab: BrowserTab) -> List<Text> { tab.texts(css(".commentary > *"))[..2] }
+
+fn picked_boxes(tab: BrowserTab) -> List<Text> {
+  tab.texts(css(`.attempts [aria-current="true"] small`))
+}
+
+// Looks along a line through the road's middle, where these tests' sandwich leaves the road bare.
+fn has_mark_at(tab: BrowserTab, degrees: F64) -> Bool {
+  [-350.0, -354.0, -358.0, -362.0].any(distance => {
+    spot = vector.road / 2.0 + Vector.toward(degrees.to_radians()) * distance
+    color_on_road(tab, spot.x, spot.y).b > 170
+  })
+}
+
+fn sandwich_cut_at(angles: [Int]) -> BrowserTab {
+  tab = open_link("/?lunch=sandwich&seed=1")
+  cut_at_settings(tab, angles)
+  tab
+}
+
+test "a used box brings back its verdict, workers, scales and mark, and a new cut picks itself" {
+  set_time_limit(120s)
+  tab = sandwich_cut_at([38, 60])
+  expect tab.count(css(".attempts button")) == 2 and picked_boxes(tab) == ["Cut 2"]
+  how = each("click", "enter", "space")
+  if how == "click" { tab.click("Cut 1") } else { tab.press_in("Cut 1", how) }
+  expect picked_boxes(tab) == ["Cut 1"] and tab.value("Angle") == "38"
+  expect verdict(tab)
+    == ["Cut 1 You scored 73, and 92 wins", "The cheese was least fair: Bert got 162 more crumbs."]
+  expect tab.texts(css("h4")) == ["Looking back at Cut 1"]
+  expect tab.texts(css("q")) == ["Oi, that's my cheese!", "Call that half the bread?"]
+  expect shown_shares(tab) == ["Mo: 568", "Bert: 332", "Mo: 219", "Bert: 381"]
+
+  tab.type("Angle", "90")
+  expect has_mark_at(tab, 38.0) and not has_mark_at(tab, 60.0)
+  expect shown_scores(tab) == ["73", "31", "–"]
+  tab.press("c")
+  expect picked_boxes(tab) == ["Cut 3"]
+}
+
+test "looking back puts the knife exactly on a cut between degrees, and ends a drag" {
+  tab = open_link("/?lunch=sandwich&seed=1")
+  drag_on_road(tab, (440.0, 530.0), (475.0, 520.0))
+  tab.press("c")
+  point_on_road(tab, 100.0, 100.0)
+  tab.pointer_down()
+  point_on_road(tab, 150.0, 100.0)
+  expect tab.is_enabled("Cut and weigh")
+
+  tab.press_in("Cut 1", "enter")
+  point_on_road(tab, 200.0, 100.0)
+  tab.press("c")
+  expect tab.is_visible("Already weighed as Cut 1. You have 2 left.")
+}
+
+test "during the sweep, looking back changes only the verdict, the mark and the old figures" {
+  set_time_limit(120s)
+  tab = sandwich_cut_at([38, 60, 218])
+  wait(5s)
+  (shares, remarks) = (shown_shares(tab), tab.texts(css("q")))
+  tab.click("Cut 2")
+  expect tab.texts(css("h4")) == ["Searching for a fair cut…"]
+  expect shown_shares(tab) == shares and tab.texts(css("q")) == remarks
+  expect verdict(tab)
+    == ["Cut 2 You scored 31, and 92 wins", "The cheese was least fair: Bert got 412 more crumbs."]
+  expect tab.texts(css(".earlier")) == ["was 537", "was 363", "was 94", "was 506"]
+
+  tab.press("c")
+  wait(3s)
+  expect tab.is_visible("Watch again") and tab.value("Angle") == "218"
+  expect has_mark_at(tab, 60.0) and not has_mark_at(tab, 38.0)
+  expect shown_scores(tab) == ["73", "31", "73"]
+}
+
+test "a try that's picked while the last is being weighed stays picked, and moves nothing" {
+  set_time_limit(120s)
+  tab = sandwich_cut_at([38, 60, 218])
+  tab.click("Cut 2")
+  expect shown_shares(tab) == ["Mo: 537", "Bert: 363", "Mo: 94", "Bert: 506"]
+  expect has_mark_at(tab, 60.0) and tab.value("Angle") == "218"
+  wait(3s)
+  expect tab.is_visible("Skip ahead") and picked_boxes(tab) == ["Cut 2"]
+}
+
+test "a miss still reads as a miss once the round has been won" {
+  tab = open_link("/?lunch=toast&seed=9")
+  cut_at_settings(tab, [90, 33])
+  expect tab.count(css(".commentary .won")) == 1
+  tab.click("Cut 1")
+  expect tab.count(css(".commentary .won")) == 0
+  expect tab.name_of(css(".win-sign .stars")) == "2 stars"
+}
