@@ -13,7 +13,7 @@ pub fn sweep(bread: Portion, cheese: Portion) -> List<Cut> {
   start = step_that_favors_mo(spots, cheese)
   var cuts = List<Cut>()
   for step in start..=start + steps_per_half_turn {
-    line = halving_line(spots, step)
+    line = halving_line(spots, degrees_at(step))
     cuts.push(line)
     split = cheese.split(line)
     if split.mo <= split.bert { break }
@@ -25,15 +25,18 @@ pub fn sweep(bread: Portion, cheese: Portion) -> List<Cut> {
 fn step_that_favors_mo(bread: [Vector], cheese: Portion) -> Int {
   var best = 0, most = 0
   for step in 0..2 * steps_per_half_turn by steps_between_openings {
-    share = cheese.split(halving_line(bread, step)).mo
+    share = cheese.split(halving_line(bread, degrees_at(step))).mo
     if share > most { (best, most) = (step, share) }
   }
 
   best
 }
 
-fn halving_line(spots: [Vector], step: Int) -> Cut {
-  angle = (180.0 * F64(step) / F64(steps_per_half_turn)).to_radians()
+fn degrees_at(step: Int) -> F64 { 180.0 * F64(step) / F64(steps_per_half_turn) }
+
+// Rounding to the road's units can leave this a few crumbs out.
+pub fn halving_line(spots: [Vector], degrees: F64) -> Cut {
+  angle = degrees.to_radians()
   across = Vector.toward(angle).quarter_turn()
   center = vector.mean(spots)
   offset = vector.median(spots.map(spot => (spot - center).dot(across)))

@@ -28,6 +28,12 @@ pub fn Lunch.checked(dish: Dish, portions: [Portion], answer: Cut) -> Lunch? {
   Lunch { dish, portions, answer }
 }
 
+pub fn Lunch.bread(self) -> read Portion {
+  claim result.food == :bread and result.crumbs.size == 900
+
+  @portions[0]
+}
+
 fn is_complete(dish: Dish, portions: [Portion]) -> Bool {
   has_its_foods = match portions.map(portion => portion.food) {
     [:bread, :cheese] => dish.pickle == 0
