@@ -19,6 +19,8 @@ pub type Play {
   claim every method {
     identical(@round.lunch, old @round.lunch) and @round.attempts.starts_with(old @round.attempts)
   }
+  // Nor is the guide's use forgotten, which would give its star back.
+  claim every method { old @round.guide == :unused or @round.guide != :unused }
   // Once the answer has been shown, there's no way back, and no more cuts or stars.
   claim every method {
     if (old @phase) is :sweeping | :finished {
@@ -28,6 +30,7 @@ pub type Play {
 
 pub fn Play.new(take lunch: Lunch, has_roller: Bool = true) -> Play {
   claim result.round.lunch == lunch and result.round.attempts.is_empty()
+  claim result.round.guide == :unused
   claim result.phase == if has_roller { :rolling } else { :aiming }
 
   Play { round: Round(lunch), phase: if has_roller { :rolling } else { :aiming } }
@@ -55,11 +58,27 @@ pub fn Play.make_cut(edit self, cut: Cut) -> Bool {
   @round.make_cut(cut)
 }
 
+pub fn Play.switch_guide(edit self, is_on: Bool) {
+  claim @picked == old @picked and @phase == old @phase
+  claim identical(@round.attempts, old @round.attempts)
+  claim if old @can_aim() {
+    (@round.guide == :switched_on) == is_on
+  } else {
+    identical(self, old self)
+  }
+
+  if @can_aim() { @round.switch_guide(is_on) }
+}
+
+// The guide goes off, since it would move the tool away from the cut that's picked.
 pub fn Play.look_back(edit self, index: Size) {
   require index < @round.attempts.size
   claim @picked == index and @phase == old @phase
   claim identical(@round.attempts, old @round.attempts) and @round.stars() == old @round.stars()
+  claim if @can_aim() { @round.guide != :switched_on } else { identical(@round, old @round) }
+  claim (@round.guide == :unused) == (old @round.guide == :unused)
 
+  @switch_guide(false)
   @picked = index
 }
 

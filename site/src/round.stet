@@ -1,5 +1,6 @@
 // The player's tries at one lunch.
 import ./cut { Cut, Tool }
+import ./guide { gives_each_446, halves }
 import ./lunch { Lunch }
 import ./scales { Score, Split, least_fair, leaves_nobody_short, weigh, winning_score }
 
@@ -8,6 +9,8 @@ pub const most_stars = 3
 pub type Stars = Int where 0 <= it <= most_stars
 
 pub data Attempt { cut: Cut, splits: List<Split>, score: Score }
+
+pub type Guide = unused | switched_on | switched_off
 
 // Three foods are much harder to judge than two.
 pub table cuts_allowed(tool: Tool) -> Size {
@@ -20,7 +23,11 @@ spec fn promised_tries(lunch: Lunch) -> Int {
   if lunch.answer is :line(_) { 3 } else { 5 }
 }
 
-pub type Round { pub readonly lunch: Lunch, pub readonly attempts: List<Attempt> }
+pub type Round {
+  pub readonly lunch: Lunch,
+  pub readonly attempts: List<Attempt>,
+  pub readonly guide: Guide = :unused,
+}
   claim @attempts.size <= promised_tries(@lunch)
   claim every attempt in @attempts { attempt.cut.tool() == @lunch.answer.tool() }
   // What's kept for the page to show is the true weighing of each cut.
@@ -42,9 +49,20 @@ pub type Round { pub readonly lunch: Lunch, pub readonly attempts: List<Attempt>
   claim every method {
     identical(@lunch, old @lunch) and @attempts.starts_with(old @attempts)
   }
+  // Whatever is weighed with the guide on leaves neither worker short of bread.
+  claim every method {
+    if old @guide == :switched_on {
+      every i in (old @attempts.size)..@attempts.size {
+        gives_each_446(@lunch.bread(), @attempts[i].cut)
+      }
+    }
+  }
+  // The guide's use is never forgotten.
+  claim every method { old @guide == :unused or @guide != :unused }
 
 pub fn Round.new(take lunch: Lunch) -> Round {
   claim result.lunch == lunch and result.attempts.is_empty() and not result.is_over()
+  claim result.guide == :unused
 
   Round { lunch, attempts: [] }
 }
@@ -80,23 +98,32 @@ pub fn Round.find_attempt(self, cut: Cut) -> Size? {
   @attempts.find_where(attempt => attempt.cut.is_same_as(cut))
 }
 
-// The same cut twice would only waste a try.
-pub fn Round.allows(self, cut: Cut) -> Bool {
-  not @is_over() and cut.tool() == @tool() and @find_attempt(cut) is none
+// The guide can't halve the bread from every center, so its cuts are checked.
+pub fn Round.guide_refuses(self, cut: Cut) -> Bool {
+  @guide == :switched_on and not halves(@lunch.bread(), cut)
 }
 
-// Weighs the cut and keeps it. It's refused if the round is over, if it's from the wrong tool, or
-// if it's been weighed before.
+// The same cut twice would only waste a try.
+pub fn Round.allows(self, cut: Cut) -> Bool {
+  not @is_over()
+    and cut.tool() == @tool()
+    and @find_attempt(cut) is none
+    and not @guide_refuses(cut)
+}
+
+// Weighs the cut and keeps it. It's refused if the round is over, if it's from the wrong tool, if
+// it's been weighed before, or if the guide is on and it doesn't halve the bread.
 pub fn Round.make_cut(edit self, cut: Cut) -> Bool {
   spec is_new = every attempt in old @attempts { not attempt.cut.is_same_as(cut) }
-  claim result == (not old @is_over() and cut.tool() == old @tool() and is_new)
+  spec suits_guide = old @guide != :switched_on or gives_each_446((old @lunch).bread(), cut)
+  claim result == (not old @is_over() and cut.tool() == old @tool() and is_new and suits_guide)
   claim if result {
     @attempts.size == old @attempts.size + 1 and @attempts.last()?.cut == cut
   } else {
     identical(self, old self)
   }
 
-  claim identical(@lunch, old @lunch)
+  claim identical(@lunch, old @lunch) and @guide == old @guide
 
   if not @allows(cut) { return false }
   splits = weigh(@lunch.portions, cut)
@@ -104,25 +131,44 @@ pub fn Round.make_cut(edit self, cut: Cut) -> Bool {
   true
 }
 
-// A win earns three stars at the first cut, one at the very last, and two in between.
+// This does nothing once the round is over, when it could only take back a star.
+pub fn Round.switch_guide(edit self, is_on: Bool) {
+  claim identical(@attempts, old @attempts) and @stars() == old @stars()
+  claim if old @is_over() { @guide == old @guide } else { (@guide == :switched_on) == is_on }
+
+  // Nobody pays for a guide that they haven't had.
+  claim if old @guide == :unused and not is_on { @guide == :unused }
+
+  if @is_over() or is_on == (@guide == :switched_on) { return }
+  @guide = if is_on { :switched_on } else { :switched_off }
+}
+
+// A win earns three stars at the first cut, one at the very last, and two in between. The guide
+// costs one of them, but never the only one.
 pub fn Round.stars(self) -> Stars {
   claim (result > 0) == @is_won()
-  claim (result == 3) == @was_won_at_try(1)
-  claim (result == 2) == any number in 2..promised_tries(@lunch) { @was_won_at_try(number) }
-  claim (result == 1) == @was_won_at_try(promised_tries(@lunch))
+  claim if @guide == :unused {
+    (result == 3) == @was_won_at_try(1)
+      and (result == 2) == (any number in 2..promised_tries(@lunch) { @was_won_at_try(number) })
+      and (result == 1) == @was_won_at_try(promised_tries(@lunch))
+  }
+
+  claim if @guide != :unused { result < 3 and (result == 2) == @was_won_at_try(1) }
 
   if not @is_won() { return 0 }
-  if @attempts.size == 1 { 3 } else if @cuts_left() > 0 { 2 } else { 1 }
+  unaided = if @attempts.size == 1 { 3 } else if @cuts_left() > 0 { 2 } else { 1 }
+  if @guide == :unused { unaided } else { max(1, unaided - 1) }
 }
 
 spec fn Round.was_won_at_try(self, number: Int) -> Bool {
   1 <= number <= @attempts.size and leaves_nobody_short(@lunch.portions, @attempts[number - 1].cut)
 }
 
-// It never pays to waste a try.
+// It never pays to waste a try, or to switch on the guide for nothing.
 pub proof fn a_later_win_earns_no_more(quick: Round, slow: Round) {
   require quick.tool() == slow.tool()
     and quick.is_won()
     and quick.attempts.size <= slow.attempts.size
+    and (quick.guide == :unused or slow.guide != :unused)
   claim quick.stars() >= slow.stars()
 }

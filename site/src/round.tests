@@ -37,21 +37,28 @@ test "a cut that's been weighed is refused, whether it was the last or an earlie
   expect played([fair_to_bread, fair_to_cheese, fair_to_bread]).attempts.size == 2
 }
 
-fn stars_with_cutter(misses: Int) -> Stars {
+fn stars_with_cutter(misses: Int, is_guided: Bool) -> Stars {
   var round = Round(
     Lunch.checked(:pickled, heaped_pickled, fair_ring) else panic("the fair ring was refused")
   )
   for miss in 0..misses { _ = round.make_cut(corner_ring(1500 + miss)) }
 
+  round.switch_guide(is_guided)
   _ = round.make_cut(fair_ring)
   round.stars()
 }
 
 test stars_with_cutter {
-  0 => 3
-  1 => 2
-  2 => 2
-  3 => 2
-  4 => 1
-  5 => 0
+  0, false => 3
+  1, false => 2
+  2, false => 2
+  3, false => 2
+  4, false => 1
+  5, false => 0
+  0, true  => 2
+  1, true  => 1
+  2, true  => 1
+  3, true  => 1
+  4, true  => 1
+  5, true  => 0
 }
