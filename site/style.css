@@ -164,21 +164,29 @@ nav { display: flex; gap: 6px }
 .attempts .won { border-color: var(--fair); color: var(--fair) }
 .attempts [aria-current="true"] { background: var(--picked); color: var(--ink) }
 
-.slider { display: grid; flex: 5 0 170px; grid-template-columns: auto minmax(0, 1fr) 3.8em; align-items: center; gap: 8px; padding: 0 6px }
-.slider input { width: 100% }
+.slider { display: grid; flex: 5 0 170px; grid-template-columns: 1fr auto; align-items: center; padding: 0 4px; line-height: 1.1 }
+.slider input { grid-area: 2 / 1 / auto / -1; width: 100% }
 .slider span { text-align: end; font-variant-numeric: tabular-nums; white-space: nowrap }
 
+.guide { display: grid; flex: none; grid-template-columns: auto 4.2em; gap: 3px 5px; margin: 0; line-height: 1.1; white-space: nowrap }
+.guide span { grid-column: 1 / -1 }
+.guide small { grid-column: 2; align-self: center; font-size: 0.72rem }
+
 @container (625px <= width < 760px) {
-  .slider { grid-template-columns: 1fr auto; gap: 0; line-height: 1.1 }
-  .slider input { grid-area: 2 / 1 / auto / -1 }
+  .controls { column-gap: 6px }
+  .controls > button { flex-basis: 6.8em }
+  .controls .primary { flex-basis: 7.6em }
+  .attempts { flex-basis: 155px }
+  .slider { flex-basis: 110px }
 }
 
 @container (width < 625px) {
-  .attempts, .slider { flex-basis: 45% }
+  .attempts, .slider { flex-basis: calc(50% - 65px) }
 }
 
 @container (width < 460px) {
-  .attempts, .slider { flex-basis: 100% }
+  .attempts { flex-basis: 100% }
+  .slider { flex-basis: 60% }
 }
 
 /* On a phone, the panel goes under the road. */

@@ -11,7 +11,7 @@ pub const key_step = 3.0
 pub type Nudge = left | right | up | down | less | more
 
 // Each grip keeps how far off the pointer was when it took hold, so that nothing jumps.
-pub type Grip = slide(Vector) | turn(F64) | resize(F64)
+pub type Grip = slide(Vector) | turn(F64) | resize(F64) | swing(hub: Vector, offset: F64)
 
 pub fn handles(line: Line) -> List<Vector> {
   (pivot, arm) = (Vector.of(line.pivot), Vector.toward(angle_of(line)) * handle_distance)
@@ -33,12 +33,24 @@ pub fn grab(cut: Cut, pointer: Vector, reach: F64) -> Grip {
   }
 }
 
+// With the bread guide on, any press slides a ring or swings a line. The guide moves a line's pivot,
+// so it swings about a hub that stays still.
+pub fn grab_guided(cut: Cut, pointer: Vector, reach: F64) -> Grip {
+  center = Vector.of(cut.center())
+  :line(line) = cut else return :slide(pointer - center)
+
+  // A hub that was under the pointer would spin the line at the slightest move.
+  hub = if (pointer - center).length() <= reach { handles(line)[0] } else { center }
+  :swing(hub, (pointer - hub).angle() - angle_of(line))
+}
+
 pub fn dragged(cut: Cut, grip: Grip, pointer: Vector) -> Cut {
   center = Vector.of(cut.center())
   match grip {
     :slide(offset) => moved(cut, pointer - offset - center)
     :turn(offset) => :line(line_through(center, (pointer - center).angle() - offset))
     :resize(offset) => :ring(ring_around(center, (pointer - center).length() - offset))
+    :swing(hub, offset) => :line(line_through(center, (pointer - hub).angle() - offset))
   }
 }
 

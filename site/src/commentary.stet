@@ -33,7 +33,9 @@ pub view Commentary() {
 view Advice() {
   live left = game.round.cuts_left()
 
-  if game.repeated is some(index) {
+  if game.round.guide_refuses(game.cut) {
+    <p class="refusal">{why_not_halved(game.round.tool())}</p>
+  } else if game.repeated is some(index) {
     <p class="refusal">"Already weighed as Cut {index + 1}. You have {@left} left."</p>
   } else if game.round.attempts.size > 0 {
     <p class="hint">"Move the cut and try again. You have {@left} left."</p>
@@ -42,8 +44,13 @@ view Advice() {
 
 pub view Tips() {
   <ul class="tips">
-    <li>"Drag anywhere on the road to move the cut."</li>
-    <li>{other_grip(game.round.tool())}</li>
+    if game.is_guided {
+      <li>{guided_grip(game.round.tool())}</li>
+    } else {
+      <li>"Drag anywhere on the road to move the cut."</li>
+      <li>{other_grip(game.round.tool())}</li>
+    }
+    <li>"The guide (G) halves the bread, for a star."</li>
     <li>"Where patches overlap, every crumb counts."</li>
   </ul>
 }
@@ -56,6 +63,16 @@ table goal(tool: Tool) -> Str {
 table other_grip(tool: Tool) -> Str {
   :knife  => "Drag an outer handle to turn it."
   :cutter => "Drag its rim to resize it."
+}
+
+table guided_grip(tool: Tool) -> Str {
+  :knife  => "Drag anywhere to turn the knife. It shifts sideways by itself."
+  :cutter => "Drag anywhere to move the ring. Its size follows by itself."
+}
+
+table why_not_halved(tool: Tool) -> Str {
+  :knife  => "The guide can't halve the bread at this angle. Turn the knife a little."
+  :cutter => "No ring here can halve the bread: even the widest is too small. Move it nearer."
 }
 
 table explanation(tool: Tool) -> Str {

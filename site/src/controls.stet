@@ -13,6 +13,7 @@ pub view Controls() {
   <div class="controls">
     <Attempts/>
     <Slider/>
+    <GuideSwitch/>
     <AnswerButton/>
     <MainButton/>
   </div>
@@ -41,6 +42,30 @@ view Attempts() {
       </li>
     }
   </ol>
+}
+
+view GuideSwitch() {
+  <label class="guide">
+    <span>"Bread guide"</span>
+    <input
+      type="checkbox"
+      role="switch"
+      aria-label="Bread guide"
+      aria-describedby="guide-price"
+      disabled={not game.can_aim}
+      checked={game.is_guided}
+      on.change={game.switch_guide(checked)}
+    />
+    <small id="guide-price">
+      if game.round.guide != :unused {
+        "Paid for"
+      } else if game.can_aim and game.round.cuts_left() == 1 {
+        "Free now"
+      } else {
+        "Costs a star"
+      }
+    </small>
+  </label>
 }
 
 action toggle_sweep() {
@@ -93,11 +118,15 @@ view MainButton() {
   </button>
 }
 
+// While it has the focus, the arrows work the slider and don't move the cut.
+fn keep_arrows(event: KeyEvent) {
+  if event.key.starts_with("Arrow") { event.stop_propagation() }
+}
+
 view Slider() {
   live setting = aim.setting(game.cut)
 
-  // While it has the focus, the arrows work the slider and don't move the cut.
-  <div class="slider" on.keydown={if event.key.starts_with("Arrow") { event.stop_propagation() }}>
+  <div class="slider">
     match game.round.tool() {
       :knife => {
         "Angle"
@@ -108,19 +137,24 @@ view Slider() {
           max="359"
           disabled={not game.can_aim}
           value={@setting}
+          on.keydown={keep_arrows(event)}
           on.input={game.adjust(value)}
         />
         <span>"{@setting}°"</span>
       }
       :cutter => {
         "Radius"
+        // A disabled slider that kept the focus would swallow the keys, so the guide gets a new
+        // one.
         <input
+          key={game.is_guided}
           type="range"
           aria-label="Radius"
           min={smallest_radius / units_per_millimeter}
           max={largest_radius / units_per_millimeter}
-          disabled={not game.can_aim}
+          disabled={not game.can_aim or game.is_guided}
           value={@setting}
+          on.keydown={keep_arrows(event)}
           on.input={game.adjust(value)}
         />
         <span>"{@setting} mm"</span>

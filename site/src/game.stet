@@ -2,6 +2,8 @@
 import router
 import storage
 import ./aim { Grip, Nudge }
+import ./cut { Cut }
+import ./guide
 import ./kitchen
 import ./menu { Dish }
 import ./order { Order, seed_count }
@@ -114,12 +116,25 @@ fn start_aiming() -> Bool {
   @can_aim
 }
 
+pub live is_guided = @round.guide == :switched_on
+
+fn move_tool(wanted: Cut) {
+  @cut = if @is_guided { guide.fitted(@round.lunch.bread(), wanted) } else { wanted }
+}
+
+pub fn switch_guide(is_on: Bool) {
+  if not start_aiming() { return }
+  @play.switch_guide(is_on)
+  @hold = none
+  move_tool(@cut)
+}
+
 pub fn take_hold(pointer: Int, grip: Grip) {
   if start_aiming() { @hold = Hold { pointer, grip } }
 }
 
 pub fn drag(pointer: Int, spot: Vector) {
-  if @hold is some(hold) and hold.pointer == pointer { @cut = aim.dragged(@cut, hold.grip, spot) }
+  if @hold is some(hold) and hold.pointer == pointer { move_tool(aim.dragged(@cut, hold.grip, spot)) }
 }
 
 pub fn let_go(pointer: Int) {
@@ -127,11 +142,11 @@ pub fn let_go(pointer: Int) {
 }
 
 pub fn nudge(way: Nudge) {
-  if start_aiming() { @cut = aim.nudged(@cut, way) }
+  if start_aiming() { move_tool(aim.nudged(@cut, way)) }
 }
 
 pub fn adjust(setting: Int) {
-  if start_aiming() { @cut = aim.with_setting(@cut, setting) }
+  if start_aiming() { move_tool(aim.with_setting(@cut, setting)) }
 }
 
 pub fn look_back(index: Size) {

@@ -1,5 +1,9 @@
+import test_tabs { BrowserTab, css, open_tab, wait }
 import ./cut { Tool }
-import ./helpers { counted_for_mo, heaped }
+import ./helpers {
+  counted_for_mo, cut_at_settings, drag_on_road, heaped, open_link, point_on_road, shown_scores,
+  shown_shares,
+}
 import ./kitchen
 import ./menu { Dish }
 
@@ -58,4 +62,160 @@ test is_halved_if_mo_gets {
   446 => true
   454 => true
   455 => false
+}
+
+const toast = "/?lunch=toast&seed=9"
+const pickled = "/?lunch=pickled&seed=14"
+
+fn press_each(tab: BrowserTab, keys: [Str]) {
+  for key in keys { tab.press(key) }
+}
+
+fn stars_won(tab: BrowserTab) -> Text { tab.name_of(css(".win-sign .stars")) }
+fn number_in(text: Str) -> Int { text.to_int() else panic("not a number") }
+
+test "a first win earns two stars with the guide, even if it's been switched off" with test_tabs {
+  tab = open_link(toast)
+  expect not tab.is_checked("Bread guide") and tab.is_visible("Costs a star")
+  tab.click("Bread guide")
+  tab.type("Angle", "33")
+  if each(false, true) { tab.click("Bread guide") }
+  tab.click("Cut and weigh")
+  expect stars_won(tab) == "2 stars" and tab.name_of(css("#stars-toast .stars")) == "2 stars"
+  expect tab.is_visible("Paid for") and tab.is_disabled("Bread guide")
+}
+
+test "a guided win leaves three saved stars alone" with test_tabs {
+  tab = open_link(toast)
+  cut_at_settings(tab, [33])
+  expect shown_scores(tab)[0] == "99" and stars_won(tab) == "3 stars"
+  tab.reload()
+  tab.click("Bread guide")
+  cut_at_settings(tab, [33])
+  expect stars_won(tab) == "2 stars" and tab.name_of(css("#stars-toast .stars")) == "3 stars"
+}
+
+test "the guided knife ignores the arrows, and the same angle is the same cut" with test_tabs {
+  tab = open_link(toast)
+  press_each(tab, ["g", "c"])
+  expect 66 <= number_in(shown_scores(tab)[0]) <= 68
+  expect tab.has_text(css(".commentary"), "The cheese was least fair: Mo got")
+  for keys in ["left e q c", "right c"] {
+    press_each(tab, keys.words().list())
+    expect tab.is_visible("Already weighed as Cut 1. You have 2 left.")
+  }
+
+  cut_at_settings(tab, [33])
+  expect stars_won(tab) == "1 star"
+}
+
+test "any drag turns the guided knife, to the slider's cut for that angle" with test_tabs {
+  tab = open_link(toast)
+  tab.press("g")
+  pivot = Vector.of(fitted(bread_of(:toast, 9), knife_turned_to(90)).center())
+  (from, to, angle) = each((-100.0, -100.0, "135"), (100.0, 100.0, "45"), (0.0, 100.0, "135"))
+  drag_on_road(tab, (pivot.x, pivot.y + from), (pivot.x + 100.0, pivot.y + to))
+  expect tab.value("Angle") == angle
+  press_each(tab, ["c", "e"])
+  tab.type("Angle", angle)
+  expect tab.is_visible("Already weighed as Cut 1. You have 2 left.")
+}
+
+test "the guided ring's radius follows its center, and nothing else" with test_tabs {
+  set_time_limit(120s)
+  tab = open_link(pickled)
+  tab.press_in("Radius", "g")
+  for key in ["e", "q", "q"] {
+    tab.press(key)
+    expect tab.value("Radius") == "221" and tab.is_disabled("Radius")
+  }
+
+  expect shown_shares(tab).all(share => share.ends_with("?"))
+  for _ in 0..41 { tab.press("left") }
+  tab.press("down")
+  expect tab.value("Radius") == "170"
+  tab.press("c")
+  expect 95 <= number_in(shown_scores(tab)[0]) <= 97 and stars_won(tab) == "2 stars"
+}
+
+test "a drag on the guided ring's rim moves its center" with test_tabs {
+  tab = open_link(pickled)
+  tab.press("g")
+  drag_on_road(tab, (661.0, 330.0), (538.0, 333.0))
+  expect tab.value("Radius") == "170"
+}
+
+test "where no ring halves the bread, a cut is refused until the guide is off" with test_tabs {
+  tab = open_link(pickled)
+  tab.press("g")
+  drag_on_road(tab, (400.0, 400.0), (870.0, 10.0))
+  tab.press_in("Cut and weigh", "enter")
+  tab.press("c")
+  expect tab.has_text(css(".refusal"), "No ring here can halve the bread")
+  expect tab.value("Radius") == "360" and tab.count(css(".attempts .made")) == 0
+
+  tab.click("Bread guide")
+  expect tab.value("Radius") == "360" and tab.count(css(".refusal")) == 0
+  tab.press("c")
+  expect shown_shares(tab)[0] == "Mo: 0" and shown_scores(tab)[0] == "0"
+}
+
+test "the guide's own shift is a move, which ends the roller and may win" with test_tabs {
+  tab = open_tab("/?lunch=sandwich&seed=3")
+  press_each(tab, ["g", "c"])
+  expect stars_won(tab) == "2 stars"
+}
+
+test "looking back switches the guide off, but doesn't return its star" with test_tabs {
+  tab = open_link(pickled)
+  cut_at_settings(tab, [254, 200])
+  tab.click("Bread guide")
+  tab.click("Cut 1")
+  expect not tab.is_checked("Bread guide") and tab.value("Radius") == "254"
+  expect tab.texts(css(".for-mo")) == ["Mo: 553", "Mo: 385", "Mo: 107"]
+  tab.press("c")
+  expect tab.texts(css(".commentary > *")) == [
+    "Cut 1 You scored 71, and 92 wins",
+    "The pickle was least fair: Bert got 86 more crumbs.",
+    "Already weighed as Cut 1. You have 3 left.",
+  ]
+  expect shown_scores(tab) == ["71", "22", "–", "–", "–"]
+
+  drag_on_road(tab, (440.0, 330.0), (317.0, 333.0))
+  cut_at_settings(tab, [170])
+  expect stars_won(tab) == "1 star"
+}
+
+test "the guide is free at the last try, and can't be switched after it" with test_tabs {
+  tab = open_link("/?lunch=sandwich&seed=1")
+  cut_at_settings(tab, [38, 60])
+  expect tab.is_visible("Free now")
+  cut_at_settings(tab, [218])
+  for pause in [0s, 3s] {
+    wait(pause)
+    tab.click("Cut 2")
+    tab.press("g")
+    expect tab.is_disabled("Bread guide") and not tab.is_checked("Bread guide")
+  }
+}
+
+test "a held G switches once, and the next lunch starts with the guide unused" with test_tabs {
+  tab = open_link(toast)
+  tab.key_down("g")
+  tab.key_repeat("g")
+  tab.key_up("g")
+  expect tab.is_checked("Bread guide") and tab.has_text(css(".tips"), "turn the knife")
+  tab.click("Lunch 2: Cheese sandwich")
+  expect not tab.is_checked("Bread guide") and tab.is_visible("Costs a star")
+  expect tab.has_text(css(".tips"), "halves the bread, for a star")
+}
+
+test "switching the guide off in the middle of a drag leaves the tool where it is" with test_tabs {
+  tab = open_link(toast)
+  press_each(tab, ["g", "c"])
+  point_on_road(tab, 100.0, 100.0)
+  tab.pointer_down()
+  tab.press("g")
+  point_on_road(tab, 300.0, 100.0)
+  expect tab.is_visible("Already weighed as Cut 1. You have 2 left.")
 }

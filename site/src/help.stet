@@ -2,6 +2,7 @@
 import icons { Icon }
 import widgets/dialog
 import widgets/shortcuts
+import ./guide
 import ./keys
 import ./round { cuts_allowed }
 import ./scales { winning_score }
@@ -28,6 +29,15 @@ pub view Help() {
         "Only the least fairly divided food counts. Its smaller share, as a percentage of a true "
         "half, is your score, and {winning_score} wins. A win earns three stars at the first try, "
         "one at the last, and two in between."
+      </p>
+      <p>
+        "Stuck? The bread guide keeps the bread halved, give or take {guide.leeway} crumbs, so you "
+        "choose only the knife's angle or the ring's center. It costs no try, but once it has been "
+        "on, a win earns one star fewer, though always at least one."
+      </p>
+      <p>
+        "Press a used try's box to look back at it. If you have a try left, that switches the guide "
+        "off and puts the tool on that cut. No cut is weighed twice."
       </p>
       <p>
         "However two foods are spread, some straight line halves them both. That's the ham "

@@ -3,7 +3,7 @@ import widgets/shortcuts { Command }
 import ./aim { Nudge }
 import ./game
 
-pub type Move = nudge(Nudge) | weigh
+pub type Move = nudge(Nudge) | switch_guide | weigh
 
 pub const commands: List<Command<Move>> = [
   Command { id: :nudge(:left), label: "Move left", keys: "left" },
@@ -12,6 +12,7 @@ pub const commands: List<Command<Move>> = [
   Command { id: :nudge(:down), label: "Move down", keys: "down" },
   Command { id: :nudge(:less), label: "Turn counterclockwise, or shrink the ring", keys: "q" },
   Command { id: :nudge(:more), label: "Turn clockwise, or widen the ring", keys: "e" },
+  Command { id: :switch_guide, label: "Switch the bread guide", keys: "g" },
   Command { id: :weigh, label: "Cut and weigh", keys: "c" },
 ]
 
@@ -22,6 +23,7 @@ pub fn press(event: KeyEvent) {
   move = @listener.press(event, commands) else return
   match move {
     :nudge(way) => game.nudge(way)
+    :switch_guide => if not event.repeat { game.switch_guide(not game.is_guided) }
     :weigh => if not event.repeat { game.make_cut() }
   }
 }

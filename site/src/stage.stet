@@ -20,7 +20,7 @@ live wake =
 
 live scene: Scene = match game.phase {
   :rolling => :rolling(game.progress)
-  :aiming => :aiming(game.cut, @picked_cut)
+  :aiming => :aiming(game.cut, @picked_cut, game.is_guided)
   :weighing => :parting(game.cut, game.progress, @picked_cut)
   :sweeping | :finished => :sweeping(game.swept_cut, @wake, @picked_cut)
 }
@@ -50,7 +50,8 @@ fn spot_of(event: PointerEvent) -> Vector {
 }
 
 fn grip_at(event: PointerEvent) -> aim.Grip {
-  aim.grab(game.cut, spot_of(event), handle_reach * zoom_at(event.width))
+  (spot, reach) = (spot_of(event), handle_reach * zoom_at(event.width))
+  if game.is_guided { aim.grab_guided(game.cut, spot, reach) } else { aim.grab(game.cut, spot, reach) }
 }
 
 pub view Stage() {

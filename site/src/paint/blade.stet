@@ -87,13 +87,15 @@ pub fn paint_wake(pen: Pen, cuts: [Cut]) {
   pen.global_alpha = 1
 }
 
-pub fn paint_handles(pen: Pen, cut: Cut, zoom: F64) {
+// The guide takes over sliding a line and sizing a ring, so those handles go while it's on.
+pub fn paint_handles(pen: Pen, cut: Cut, zoom: F64, is_guided: Bool) {
   center = Vector.of(cut.center())
-  paint_knob(pen, center, 0.0, 4, 0.85 * zoom)
+  if cut is :ring(_) or not is_guided { paint_knob(pen, center, 0.0, 4, 0.85 * zoom) }
   match cut {
     :line(line) => {
       for spot in aim.handles(line) { paint_knob(pen, spot, angle_of(line) + pi / 2.0, 2, zoom) }
     }
+    :ring(_) if is_guided => {}
     :ring(ring) => {
       for quarter in 0..4 {
         angle = (F64(quarter) + 0.5) * pi / 2.0

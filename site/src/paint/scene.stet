@@ -14,7 +14,7 @@ const widest_gap = 11.0
 
 pub type Scene =
   | rolling(progress: F64)
-  | aiming(cut: Cut, picked_cut: Cut?)
+  | aiming(cut: Cut, picked_cut: Cut?, is_guided: Bool)
   | parting(cut: Cut, progress: F64, picked_cut: Cut?)
   | sweeping(cut: Cut, wake: List<Cut>, picked_cut: Cut?)
 
@@ -33,9 +33,9 @@ pub fn Easel.paint(self, scene: Scene) {
   stamp(@pen, @ground)
   match scene {
     :rolling(progress) => @paint_rolling(progress)
-    :aiming(cut, picked_cut) => {
+    :aiming(cut, picked_cut, is_guided) => {
       @paint_divided(cut, blade.steel, picked_cut)
-      blade.paint_handles(@pen, cut, @zoom)
+      blade.paint_handles(@pen, cut, @zoom, is_guided)
     }
     :parting(cut, progress, picked_cut) => {
       @paint_parted(cut, widest_gap * (pi * progress.sqrt()).sin())
