@@ -197,6 +197,8 @@ nav { display: flex; gap: 6px }
   main { grid-template-columns: minmax(0, 1fr); gap: 10px }
   .road { width: 100%; max-width: 110dvh; margin-inline: auto }
 
-  /* Once something has been weighed, the scales come first, where they can be seen with the road. */
-  .panel:not(:has(.unweighed)) .scales { order: -1; margin-bottom: 8px; padding: 0; border: 0 }
+  /* Once something has been weighed, the verdict comes first, where it can be seen with the road.
+     The scales follow it. */
+  .panel:not(:has(.unweighed)) .commentary { order: -2; min-height: 0 }
+  .panel:not(:has(.unweighed)) .scales { order: -1; margin-bottom: 8px }
 }

@@ -121,6 +121,28 @@ test "the page fits a phone, and a lunch can be won there" {
   expect not tab.overflows_horizontally(css("html"))
 }
 
+fn expect_all_in_view(tab: BrowserTab) {
+  for part in ["h1", "canvas", ".controls", ".commentary"] {
+    box = tab.bounding_box(css(part))
+    expect box.y >= 0.0 and box.y + box.height <= 800.0
+  }
+
+  expect not tab.overflows_horizontally(css("html"))
+}
+
+test "a phone shows the road, the controls and the verdict together, all through a round" {
+  set_time_limit(120s)
+  tab = helpers.open_link("/?lunch=pickled&seed=14")
+  tab.resize(390, 800)
+  tab.click("Bread guide")
+  helpers.drag_on_road(tab, (400.0, 400.0), (870.0, 10.0))
+  expect_all_in_view(tab)
+  for control in ["Bread guide", "Cut and weigh", "Bread guide", "Cut 1", "Show answer"] {
+    tab.click(control)
+    expect_all_in_view(tab)
+  }
+}
+
 test "the main button is in view on a small laptop" {
   tab = open_lunch(:pickled)
   tab.resize(1366, 650)
