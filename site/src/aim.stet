@@ -33,8 +33,8 @@ pub fn grab(cut: Cut, pointer: Vector, reach: F64) -> Grip {
   }
 }
 
-// With the bread guide on, any press slides a ring or swings a line. The guide moves a line's pivot,
-// so it swings about a hub that stays still.
+// With the bread guide on, any press slides a ring or swings a line. The guide moves a line's
+// pivot, so it swings about a hub that stays still.
 pub fn grab_guided(cut: Cut, pointer: Vector, reach: F64) -> Grip {
   center = Vector.of(cut.center())
   :line(line) = cut else return :slide(pointer - center)

@@ -134,7 +134,9 @@ pub fn take_hold(pointer: Int, grip: Grip) {
 }
 
 pub fn drag(pointer: Int, spot: Vector) {
-  if @hold is some(hold) and hold.pointer == pointer { move_tool(aim.dragged(@cut, hold.grip, spot)) }
+  if @hold is some(hold) and hold.pointer == pointer {
+    move_tool(aim.dragged(@cut, hold.grip, spot))
+  }
 }
 
 pub fn let_go(pointer: Int) {

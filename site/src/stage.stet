@@ -51,7 +51,11 @@ fn spot_of(event: PointerEvent) -> Vector {
 
 fn grip_at(event: PointerEvent) -> aim.Grip {
   (spot, reach) = (spot_of(event), handle_reach * zoom_at(event.width))
-  if game.is_guided { aim.grab_guided(game.cut, spot, reach) } else { aim.grab(game.cut, spot, reach) }
+  if game.is_guided {
+    aim.grab_guided(game.cut, spot, reach)
+  } else {
+    aim.grab(game.cut, spot, reach)
+  }
 }
 
 pub view Stage() {
