@@ -19,6 +19,7 @@ Once you've won, run out of tries or asked for the answer, a green cut sweeps ro
 ## Rules
 
 - Each food is whole crumbs of equal weight: 900 of bread, 600 of cheese, and in the last four dishes, 300 of pickle.
+- Covered crumbs count like any other. A dark crust shows where the bread ends under the other foods.
 - Mo gets what's inside the ring, or on the left of a knife that points down the screen. A crumb that's exactly on the cut goes to Mo.
 - A food's score is its smaller share as a percentage of a true half, rounded down. A cut gets its worst food's score. 92 wins, so each worker has to get at least 46% of everything.
 - After each cut, the page names the least fair food, and says who got more of it and by how many crumbs. That's the food whose smaller share is the smallest part of its total, however slight the difference.
@@ -33,6 +34,7 @@ Once you've won, run out of tries or asked for the answer, a green cut sweeps ro
 - A win earns three stars at the first try, one at the last, and two in between. Once the guide has been on in a round, it earns one fewer, but at least one. The browser keeps your best for each dish.
 - Every dish is open from the start, and is flattened afresh each time it's picked. Unless you're at a linked lunch, a reload serves the first dish that you haven't won.
 - The link button copies an address that serves the very same lunch. A linked lunch may be replayed, and earns stars like any other.
+- A 390 by 800 phone shows the road, the controls and the verdict together. The scales come below them.
 
 The bread guide:
 

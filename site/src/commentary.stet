@@ -51,7 +51,7 @@ pub view Tips() {
       <li>{other_grip(game.round.tool())}</li>
     }
     <li>"The guide (G) halves the bread, for a star."</li>
-    <li>"Where patches overlap, every crumb counts."</li>
+    <li>"Where patches overlap, every crumb counts. The bread ends at its dark crust."</li>
   </ul>
 }
 

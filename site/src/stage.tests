@@ -92,6 +92,23 @@ test "each food is painted in its own color, just where its crumbs are weighed" 
   }
 }
 
+fn crosses_crust(tab: BrowserTab, from: Int, to: Int) -> Bool {
+  for x in from..to {
+    if color_on_road(tab, F64(x), 465.0).r < 130 { return true }
+  }
+
+  false
+}
+
+// Along this row, the cheese starts at about 380 mm, and the bread beneath it at about 460.
+test "a dark crust shows where the bread ends under the cheese" {
+  set_time_limit(120s)
+  tab = open_lunch(:toast)
+  tab.type("Angle", "0")
+  expect crosses_crust(tab, 450, 465)
+  expect not crosses_crust(tab, 410, 425) and not crosses_crust(tab, 500, 515)
+}
+
 test "a new lunch replaces the old one's picture" {
   tab = open_lunch(:club)
   crumb = lunch_of(:club).portions[2].crumbs[0]

@@ -5,7 +5,7 @@ import random { Rng }
 import ../scales { Food, Portion }
 import ../spill { between }
 import ../vector { Vector }
-import ./pen { Pen }
+import ./pen { Pen, disc, new_layer, stamp }
 
 type Colors { rind: Str, smear: Str, dark: Str, light: Str }
 
@@ -16,6 +16,11 @@ table colors_of(food: Food) -> Colors {
 }
 
 const crumb_corners = 5
+const crust_color = "#4d2408"
+const crust_width = 2.6
+
+// Discs this large round the crumbs leave no gaps inside a patch.
+const crust_distance = 8.4
 
 pub fn paint(pen: Pen, portions: [Portion]) {
   var rng = random.new(1)
@@ -33,6 +38,24 @@ pub fn paint(pen: Pen, portions: [Portion]) {
       paint_crumb(pen, Vector.of(crumb), edit rng)
     }
   }
+}
+
+// Outlines the bread on top of the other foods, to show where it ends beneath them.
+pub fn paint_crust(pen: Pen, bread: Portion, zoom: F64) {
+  crust = new_layer(pen.canvas.width)
+  crust.fill_style = crust_color
+  for crumb in bread.crumbs {
+    disc(crust, Vector.of(crumb), crust_distance + crust_width * zoom)
+  }
+
+  crust.global_composite_operation = :destination_out
+  for crumb in bread.crumbs { disc(crust, Vector.of(crumb), crust_distance) }
+
+  // It's kept off the bare road, where it would make the bread look larger.
+  pen.save()
+  pen.global_composite_operation = :source_atop
+  stamp(pen, crust)
+  pen.restore()
 }
 
 // Faint grease marks, which the roller has dragged down the road.

@@ -25,6 +25,7 @@ pub fn Easel.new(canvas: HTMLCanvasElement, pixels: Int, zoom: F64, portions: [P
   (ground, food) = (new_layer(pixels), new_layer(pixels))
   asphalt.paint(ground)
   crumbs.paint(food, portions)
+  crumbs.paint_crust(food, portions[0], zoom)
   has_pickle = portions.any(portion => portion.food == :pickle)
   Easel { pen: fit(canvas, pixels), ground, food, zoom, has_pickle }
 }
