@@ -176,7 +176,8 @@ nav { display: flex; gap: 6px }
   .controls { column-gap: 6px }
   .controls > button { flex-basis: 6.8em }
   .controls .primary { flex-basis: 7.6em }
-  .attempts { flex-basis: 155px }
+  .attempts { flex-basis: 155px; gap: 2px }
+  .attempts small { font-size: 0.65rem; white-space: nowrap }
   .slider { flex-basis: 110px }
 }
 
