@@ -1,6 +1,7 @@
 // A round, and what the page is showing of it. They're kept together so that a round can't take a
 // cut once its answer has been shown.
 import ./cut { Cut }
+import ./guide { gives_each_446 }
 import ./lunch { Lunch }
 import ./round { Attempt, Round }
 
@@ -52,6 +53,9 @@ pub fn Play.make_cut(edit self, cut: Cut) -> Bool {
     identical(self, old self)
   }
 
+  claim @round.guide == old @round.guide
+  claim if result and @round.guide == :switched_on { gives_each_446(@round.lunch.bread(), cut) }
+
   if not @allows(cut) { return false }
   @phase = :weighing
   @picked = @round.attempts.size
@@ -61,6 +65,7 @@ pub fn Play.make_cut(edit self, cut: Cut) -> Bool {
 pub fn Play.switch_guide(edit self, is_on: Bool) {
   claim @picked == old @picked and @phase == old @phase
   claim identical(@round.attempts, old @round.attempts)
+  claim if old @round.guide == :unused and not is_on { @round.guide == :unused }
   claim if old @can_aim() {
     (@round.guide == :switched_on) == is_on
   } else {
