@@ -38,9 +38,10 @@ Once you've won, run out of tries or asked for the answer, a green cut sweeps ro
 
 The bread guide:
 
-- It starts off at each lunch, can be switched while there's a try left, and costs no try. Switching it off leaves the tool where it is. Holding G down switches it once, and switching it ends a drag.
+- It starts off at each lunch, can be switched while there's a try left, and costs no try. Switching it off leaves the tool where it is. Each click switches it, but holding G down does so only once. Switching it ends a drag.
+- The switch says "Costs a star", or "Free now" at the last try, when a win earns one either way. Once it has been on, it says "Paid for".
 - While it's on, the tool keeps the bread halved: 450 crumbs each, give or take four. The same angle or center always gives the same cut. Nothing is weighed until you cut.
-- With the knife you choose only the angle, in whole degrees, by any drag, the slider, or Q and E. The arrows don't move it, though they still work a slider that has the focus.
+- With the knife you choose only the angle, in whole degrees, by any drag, the slider, or Q and E. The arrows don't move it, though they still work a slider that has the focus. Where it lies along a row of crumbs, the guide may tilt it by up to a tenth of a degree to part them.
 - With the ring you choose only the center, by any drag or the arrows. The slider shows the radius but is disabled, and Q and E do nothing.
 - Where no ring can halve the bread, the nearest size is shown, the page says why, and a cut is refused at no cost.
 
@@ -79,11 +80,17 @@ Sides and scores:
 Tries and stars:
 
 - A round is over exactly when it's won, or after three cuts with the knife or five with the cutter. It takes no cut after that. It keeps each cut's true weighing, and never gives a try back (round.stet).
-- A round refuses the same cut twice running, even if the knife has slid along its length. Until it's over, it takes any cut from its tool that puts some point of the road on a different side than the last cut did (cut.stet, round.stet).
+- No round weighs the same cut twice, even if the knife has slid along its length. Until it's over, it takes any cut from its tool that divides the road differently from each earlier one, unless the guide is on and the cut doesn't halve the bread (cut.stet, round.stet).
 - No cut, animation or request for the answer swaps the round for another, and each cut spends exactly one try. The answer always starts with the sweep (play.stet).
 - Once the answer has been shown, that round takes no more cuts and earns no more stars. The end of an animation only brings on the answer if the round is over (play.stet).
-- A win earns three stars at the first try, one at the last, and two in between. Nothing else earns any (round.stet).
+- Without the guide, a win earns three stars at the first try, one at the last, and two in between. If the guide was ever on, it earns two at the first try and one after that, so never three. Nothing else earns any (round.stet).
 - Adding a round to the record leaves its dish with the better of its old and new stars, and changes no other dish. No other file can write a record's stars. The record's first unwon dish is the earliest with no stars (record.stet).
+
+The guide, and looking back:
+
+- The guide starts off, and is switched exactly while there's a try left. A round never forgets that it was on (round.stet, play.stet).
+- Neither switching it nor looking back spends, returns or alters a try. A new cut picks itself, and looking back with a try left switches the guide off (play.stet).
+- The guide gives the same cut for the same whole degree or center. It never moves a ring's center, and if any size of ring there halves the bread, so does the guide's (guide.stet).
 
 ## What's checked on every call
 
@@ -94,6 +101,8 @@ The kitchen checks each lunch, and makes another if it fails. It's proved that n
 - Some run of key presses takes the tool from its rest to a winning cut, and the resting cut doesn't win. This takes what a press does, `aim.nudged`, as given (reach.stet, kitchen.stet).
 - Every cut in its sweep halves the bread exactly. The first loses, and the last is the answer (kitchen.stet).
 
+A round checks each cut that's made with the guide on. It's proved that none is weighed unless it gives each worker at least 446 crumbs of bread, and that it's then scored like any other (round.stet, play.stet).
+
 No line can be made without a direction. Where one is made from an angle, that's checked at run time, and would panic (cut.stet, vector.stet).
 
 ## What's only tested
@@ -103,6 +112,8 @@ No line can be made without a direction. Where one is made from an angle, that's
 - What each press does, that the page's keys make those presses, and that a drag and the slider can reach any cut that the keys can.
 - That the page draws the answer only once the round has stopped taking cuts, and that picking a dish starts the new round on a fresh lunch.
 - That a link goes on serving the same lunch, which is pinned for one seed of each dish.
+- That the guided knife keeps its angle and halves the bread at every degree, and that one of those degrees wins. It's tested on 12 seeds of each knife dish. The kitchen doesn't check that a lunch can be won with the guide on.
+- That the page passes each move through the guide while it's on, and that looking back puts the tool on the picked cut.
 - That the roaming ring keeps the cheese fair.
 - That some cheese lands on the bread, for one seed of each dish.
 - That the sentences name the food that was picked, with its own worker and number of crumbs.
@@ -110,7 +121,7 @@ No line can be made without a direction. Where one is made from an angle, that's
 
 ## How it's made
 
-In site/src, spill.stet flattens a lunch, and line_search.stet and ring_search.stet look for its answer. The line's sweep is the search itself. The ring's is traced backward from the answer, so it leaves out the dead ends. reach.stet finds key presses that win. round.stet and play.stet have the rules of play, game.stet has the state, paint/ draws the canvas, and app.stet lays out the views.
+In site/src, spill.stet flattens a lunch, and line_search.stet and ring_search.stet look for its answer. The line's sweep is the search itself. The ring's is traced backward from the answer, so it leaves out the dead ends. reach.stet finds key presses that win. guide.stet fits a cut to the bread. round.stet and play.stet have the rules of play, game.stet has the state, paint/ draws the canvas, and app.stet lays out the views.
 
 The page uses Stet's look, icons, dialog, shortcuts, toasts and tooltips. It leaves out these parts:
 
