@@ -49,7 +49,15 @@ Looking back:
 
 - Pressing a used try's box picks it, and a new cut picks itself. The verdict, workers, scales and dashed mark are all about the picked try.
 - While there's a try left, the press also switches the guide off, and puts the tool exactly on that cut.
-- Once the answer is shown, it changes only the verdict, the dashed mark and the "was" figures.
+- Once the answer is shown, it changes only the verdict, the dashed mark, the "was" figures and which way round the green line is.
+
+Which way round the green line is:
+
+- If it would end pointing more than 90 degrees from the picked try's knife, the whole sweep is shown half a turn round, and Mo and Bert change sides. To the eye it takes the same path, turns the same way, lasts as long, and ends in the same place.
+- It isn't turned at 90 degrees or less, or if no cut has been weighed, and a ring never is. What counts is the picked try's exact direction, not the whole degree that the slider shows, nor where the knife was left.
+- The tags, tints, workers, scales and graph follow the line as it's shown. The verdict, dashed mark and "was" figures stay the try's own.
+- Turning it swaps the two shares exactly, so the bread stays halved. A crumb that's on the line would be Mo's either way round, so there the turned line shifts by a hair to give it to Bert.
+- Pressing another try's box applies this at once, and neither restarts nor ends the sweep. **Skip ahead** and **Watch again** keep the same way round.
 
 These must always hold:
 
@@ -57,6 +65,8 @@ These must always hold:
 2. A round in which the guide was ever on never earns three stars.
 3. Looking back and switching the guide never spend, return or alter a try, and no round weighs the same cut twice.
 4. Every link goes on serving the same lunch, and saved stars are kept.
+5. With a try picked, the green line never ends more than 90 degrees from that try's knife.
+6. Which way round the green line is shown never changes a try, its score or the stars.
 
 ## Limits
 
