@@ -31,7 +31,7 @@ view Curve(portion: Portion) {
 }
 
 fn points_of(portion: Portion) -> List<Text> {
-  sweep = game.serving.sweep
+  sweep = game.shown_sweep
   List.filled_by(sweep.size, step => {
     x = width * F64(step) / F64(sweep.size - 1)
     y = 100.0 * (1.0 - portion.split(sweep[step]).fraction())

@@ -1,16 +1,11 @@
 // These test the whole of the sweep: on the road, on the scales and on the graph.
 import test_tabs { BrowserTab, TestColor, css, wait }
 import ./helpers {
-  color_on_road, counted_for_mo, counted_shares, lunch_of, open_lunch, shown_shares,
+  color_on_road, counted_for_mo, counted_shares, curve, lunch_of, open_lunch, shown_shares,
 }
 import ./menu { Dish }
 
 with test_tabs
-
-fn curve(tab: BrowserTab, food: Str) -> List<Text> {
-  points = tab.attribute(css(".curve-{food}"), "points") else ""
-  points.split(' ').list().map(point => "{point}")
-}
 
 test "the sweep keeps the bread halved, and stops at the lunch's checked answer" {
   dish = each(Dish.sandwich, Dish.ploughmans)

@@ -77,7 +77,9 @@ pub fn Cut.owner(self, crumb: Point) -> Worker {
 }
 
 // This is zero on the line, and negative on Bert's side of it.
-pub fn Line.lean(self, point: Point) -> Int { @dx * (point.y - @pivot.y) - @dy * (point.x - @pivot.x) }
+pub fn Line.lean(self, point: Point) -> Int {
+  @dx * (point.y - @pivot.y) - @dy * (point.x - @pivot.x)
+}
 
 // A knife that has only slid along its own length has a new pivot, but makes the same cut.
 pub fn Cut.is_same_as(self, other: Cut) -> Bool {

@@ -10,6 +10,7 @@ import ./order { Order, seed_count }
 import ./play { Play }
 import ./record { Record }
 import ./scales { weigh }
+import ./sweep { as_shown }
 import ./vector { Vector }
 
 // The pointer that pressed last has the tool.
@@ -37,13 +38,15 @@ var has_just_cut = false
 // Once the answer is on show, no more cuts can be made.
 pub live is_done = @play.is_answer_shown()
 
+pub live shown_sweep = as_shown(@serving, @play)
+
 // The sweep starts and ends slowly.
 pub live sweep_step = {
   part = if @phase == :sweeping { @progress * @progress * (3.0 - 2.0 * @progress) } else { 1.0 }
-  (part * F64(@serving.sweep.size - 1)).round().to_int_clamped()
+  (part * F64(@shown_sweep.size - 1)).round().to_int_clamped()
 }
 
-pub live swept_cut = @serving.sweep[@sweep_step]
+pub live swept_cut = @shown_sweep[@sweep_step]
 
 // What's on the scales, which is nothing before the first cut.
 pub live splits = if @is_done {

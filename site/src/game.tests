@@ -62,10 +62,15 @@ test "looking back puts the knife exactly on a cut between degrees, and ends a d
   expect tab.is_visible("Already weighed as Cut 1. You have 2 left.")
 }
 
-test "during the sweep, looking back changes only the verdict, the mark and the old figures" {
+// This sweep ends at 335.5°, so only the last of these tries turns it.
+test "during the sweep, looking back changes only the verdict, mark, old figures and way round" {
   set_time_limit(120s)
   tab = sandwich_cut_at([38, 60, 218])
   wait(5s)
+  turned = shown_shares(tab)
+  tab.click("Cut 1")
+  expect shown_shares(tab)[2] == turned[3].replace("Bert", "Mo")
+
   (shares, remarks) = (shown_shares(tab), tab.texts(css("q")))
   tab.click("Cut 2")
   expect tab.texts(css("h4")) == ["Searching for a fair cut…"]

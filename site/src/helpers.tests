@@ -46,6 +46,12 @@ pub fn color_on_road(tab: BrowserTab, x: F64, y: F64) -> TestColor {
   tab.color_at(canvas, x * scale, y * scale)
 }
 
+// Mo's side is tinted blue, and Bert's is tinted pink.
+pub fn is_tinted_for_mo(tab: BrowserTab, x: F64, y: F64) -> Bool {
+  color = color_on_road(tab, x, y)
+  color.b > color.r
+}
+
 pub const seed = 7
 
 pub fn lunch_of(dish: Dish) -> Lunch { kitchen.serve(dish, seed).lunch }
@@ -85,6 +91,11 @@ pub fn shown_scores(tab: BrowserTab) -> List<Text> { tab.texts(css(".attempts b"
 
 // The crumbs of each food that the scales show for Mo and for Bert.
 pub fn shown_shares(tab: BrowserTab) -> List<Text> { tab.texts(css(".balances b")) }
+
+pub fn curve(tab: BrowserTab, food: Str) -> List<Text> {
+  points = tab.attribute(css(".curve-{food}"), "points") else ""
+  points.split(' ').list().map(point => "{point}")
+}
 
 pub fn counted_shares(dish: Dish, cut: Cut) -> List<Text> {
   lunch_of(dish).portions.flat_map(portion => {

@@ -16,7 +16,7 @@ live picked_cut = game.picked_attempt?.cut
 
 // Some of the cuts that the sweep has passed through.
 live wake =
-  List.filled_by(game.sweep_step.ceil_div(wake_spacing), i => game.serving.sweep[i * wake_spacing])
+  List.filled_by(game.sweep_step.ceil_div(wake_spacing), i => game.shown_sweep[i * wake_spacing])
 
 live scene: Scene = match game.phase {
   :rolling => :rolling(game.progress)

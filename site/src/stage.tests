@@ -1,13 +1,9 @@
 import test_tabs { BrowserTab, css, open_tab, wait }
-import ./helpers { canvas, color_on_road, drag_on_road, lunch_of, open_lunch, point_on_road }
+import ./helpers {
+  canvas, color_on_road, drag_on_road, is_tinted_for_mo, lunch_of, open_lunch, point_on_road,
+}
 
 with test_tabs
-
-// Mo's side is tinted blue, and Bert's is tinted pink.
-fn is_tinted_for_mo(tab: BrowserTab, x: F64, y: F64) -> Bool {
-  color = color_on_road(tab, x, y)
-  color.b > color.r
-}
 
 fn is_blade(tab: BrowserTab, x: F64, y: F64) -> Bool { color_on_road(tab, x, y).b > 245 }
 
