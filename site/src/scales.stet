@@ -109,6 +109,7 @@ pub fn least_fair(splits: [Split]) -> Split? {
 pub fn score(portions: [Portion], cut: Cut) -> Score {
   claim every portion in portions { result <= portion.split(cut).score() }
   claim portions.is_empty() or any portion in portions { result == portion.split(cut).score() }
+  claim if portions.is_empty() { result == 100 }
   claim (result >= winning_score) == leaves_nobody_short(portions, cut)
 
   var lowest: Score = 100
@@ -159,4 +160,16 @@ proof fn score_follows_part(worse: Split, better: Split) {
   prove not worse.smaller_part().is_under(rounded)
   parts_are_ordered(rounded, worse.smaller_part(), better.smaller_part())
   prove not better.smaller_part().is_under(rounded)
+}
+
+pub proof fn trading_shares_keeps_the_score(portions: [Portion], first: Cut, second: Cut) {
+  require every portion in portions { portion.split(first).mo == portion.split(second).bert }
+  claim score(portions, first) == score(portions, second)
+
+  prove every portion in portions {
+    portion.split(first).score() == portion.split(second).score()
+  } by {
+    score_follows_part(portion.split(first), portion.split(second))
+    score_follows_part(portion.split(second), portion.split(first))
+  }
 }

@@ -3,7 +3,7 @@ import ./cut { Cut, Line }
 import ./half_turn { half_turned, lies_back_along }
 import ./kitchen { Serving }
 import ./play { Play }
-import ./scales { Portion, score }
+import ./scales { score }
 
 // The sweep ends with Mo on the side that she had in the picked try.
 pub fn as_shown(serving: Serving, play: Play) -> List<Cut> {
