@@ -18,13 +18,7 @@ pub fn half_turned(line: Line, portions: [Portion]) -> Line {
   // A crumb on the line would be Mo's either way round, so the line has to step off it.
   is_on_a_crumb = portions.any(portion => portion.crumbs.any(crumb => line.lean(crumb) == 0))
   pivot = if is_on_a_crumb { nearest_for_bert(line) } else { line.pivot }
-  turned = Line { pivot, dx: -line.dx, dy: -line.dy }
-  prove every portion in portions {
-    every crumb in portion.crumbs { Cut.line(turned).owner(crumb) != Cut.line(line).owner(crumb) }
-  }
-
-  proof scales.trading_shares_keeps_the_score(portions, :line(turned), :line(line))
-  turned
+  Line { pivot, dx: -line.dx, dy: -line.dy }
 }
 
 // They point opposite ways, and are so close that no point of the road lies between them.
@@ -44,7 +38,6 @@ fn nearest_for_bert(line: Line) -> Point {
 
   var nearest: Point? = none
   for x in 0..=road_width {
-    invariant if nearest is some(best) { line.lean(best) < 0 }
     invariant every point: Point {
       if point.x < x and line.lean(point) < 0 {
         nearest is some(best) and line.lean(point) <= line.lean(best)

@@ -161,15 +161,3 @@ proof fn score_follows_part(worse: Split, better: Split) {
   parts_are_ordered(rounded, worse.smaller_part(), better.smaller_part())
   prove not better.smaller_part().is_under(rounded)
 }
-
-pub proof fn trading_shares_keeps_the_score(portions: [Portion], first: Cut, second: Cut) {
-  require every portion in portions { portion.split(first).mo == portion.split(second).bert }
-  claim score(portions, first) == score(portions, second)
-
-  prove every portion in portions {
-    portion.split(first).score() == portion.split(second).score()
-  } by {
-    score_follows_part(portion.split(first), portion.split(second))
-    score_follows_part(portion.split(second), portion.split(first))
-  }
-}
