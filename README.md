@@ -102,6 +102,13 @@ The guide, and looking back:
 - Neither switching it nor looking back spends, returns or alters a try. A new cut picks itself, and looking back with a try left switches the guide off (play.stet).
 - The guide gives the same cut for the same whole degree or center. It never moves a ring's center, and if any size of ring there halves the bread, so does the guide's (guide.stet).
 
+Which way round the green line is:
+
+- With a try picked, it never ends more than 90 degrees from that try's knife (sweep.stet).
+- The sweep is turned exactly when it would otherwise do so, and any other is left as it was served. It keeps its steps and their order. Each turned line points exactly the other way, with no spot that a crumb could have between it and the original (sweep.stet).
+- Turning a line gives every crumb to the other worker. Either way round, each step gives Mo 450 crumbs of bread, and has the same score (half_turn.stet, sweep.stet).
+- The way round isn't stored, and working it out only reads the round. Picking a try, showing the answer, skipping and watching again never change a try, its score or the stars (play.stet).
+
 ## What's checked on every call
 
 The kitchen checks each lunch, and makes another if it fails. It's proved that none is served without passing these checks, but not that one ever passes.
@@ -115,6 +122,8 @@ A round checks each cut that's made with the guide on. It's proved that none is 
 
 No line can be made without a direction. Where one is made from an angle, that's checked at run time, and would panic (cut.stet, vector.stet).
 
+Turning a knife's sweep would panic on meeting a ring in it, or on shifting a line that leaves Bert no road (sweep.stet, half_turn.stet).
+
 ## What's only tested
 
 - That the kitchen finishes. It's tested on 12 seeds of each dish.
@@ -124,6 +133,8 @@ No line can be made without a direction. Where one is made from an angle, that's
 - That a link goes on serving the same lunch, which is pinned for one seed of each dish.
 - That the guided knife keeps its angle and halves the bread at every degree, and that one of those degrees wins. It's tested on 12 seeds of each knife dish. The kitchen doesn't check that a lunch can be won with the guide on.
 - That the page passes each move through the guide while it's on, and that looking back puts the tool on the picked cut.
+- That the road, workers, scales and graph show the sweep the way round that was worked out, and that picking a try leaves its timing alone.
+- That a turned line shifts by no more than a tenth of a millimeter.
 - That the roaming ring keeps the cheese fair.
 - That some cheese lands on the bread, for one seed of each dish.
 - That the sentences name the food that was picked, with its own worker and number of crumbs.
@@ -131,7 +142,7 @@ No line can be made without a direction. Where one is made from an angle, that's
 
 ## How it's made
 
-In site/src, spill.stet flattens a lunch, and line_search.stet and ring_search.stet look for its answer. The line's sweep is the search itself. The ring's is traced backward from the answer, so it leaves out the dead ends. reach.stet finds key presses that win. guide.stet fits a cut to the bread. round.stet and play.stet have the rules of play, game.stet has the state, paint/ draws the canvas, and app.stet lays out the views.
+In site/src, spill.stet flattens a lunch, and line_search.stet and ring_search.stet look for its answer. The line's sweep is the search itself. The ring's is traced backward from the answer, so it leaves out the dead ends. sweep.stet decides which way round to show it, and half_turn.stet turns a line. reach.stet finds key presses that win. guide.stet fits a cut to the bread. round.stet and play.stet have the rules of play, game.stet has the state, paint/ draws the canvas, and app.stet lays out the views.
 
 The page uses Stet's look, icons, dialog, shortcuts, toasts and tooltips. It leaves out these parts:
 
