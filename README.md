@@ -75,7 +75,9 @@ These must always hold:
 
 ## What's proved
 
-These hold for every lunch and every cut. They're about calls that return, and only cut.stet is proved never to panic.
+These hold for every lunch and every cut. They're about the rules of play: that the page follows them, draws them and saves your stars is only tested. Nor do they rule out a crash or a hang. Only cut.stet is proved never to panic.
+
+What's said of tries, stars and the guide holds within one round. Reloading a link starts a new round on the same lunch, with every try and all three stars on offer again.
 
 Sides and scores:
 
@@ -84,30 +86,33 @@ Sides and scores:
 - A cut's score is that of its least fairly divided food. It wins exactly when both workers get at least 46% of every food (scales.stet).
 - No food is divided less fairly than the one that's picked as least fair, and the cut's score is that food's score (scales.stet, round.stet).
 - A worker complains exactly when they have under 46% of something, and never about one food while having a smaller part of another (mood.stet).
-- In both of those, an exact tie goes to the earlier food.
+- On an exact tie, for the least fair food or for a complaint, bread comes before cheese, and cheese before pickle (scales.stet, mood.stet).
 - A worker is pleased with a cut exactly when both have at least 46% of everything (mood.stet).
 
 Tries and stars:
 
 - A round is over exactly when it's won, or after three cuts with the knife or five with the cutter. It takes no cut after that. It keeps each cut's true weighing, and never gives a try back (round.stet).
-- No round weighs the same cut twice, even if the knife has slid along its length. Until it's over, it takes any cut from its tool that divides the road differently from each earlier one, unless the guide is on and the cut doesn't halve the bread (cut.stet, round.stet).
-- No cut, animation or request for the answer swaps the round for another, and each cut spends exactly one try. The answer always starts with the sweep (play.stet).
+- No round weighs the same cut twice, even if the knife has slid along its length (cut.stet, round.stet).
+- While you're aiming, any cut that divides the road in a new way is taken, unless the guide is on and the cut doesn't halve the bread. None is taken while the roller passes or a cut is being weighed (round.stet, play.stet).
+- Each cut spends exactly one try. No cut, animation or request for the answer starts the round afresh. The answer always starts with the sweep (play.stet).
 - Once the answer has been shown, that round takes no more cuts and earns no more stars. The end of an animation only brings on the answer if the round is over (play.stet).
 - Without the guide, a win earns three stars at the first try, one at the last, and two in between. If the guide was ever on, it earns two at the first try and one after that, so never three. Nothing else earns any (round.stet).
-- Adding a round to the record leaves its dish with the better of its old and new stars, and changes no other dish. No other file can write a record's stars. The record's first unwon dish is the earliest with no stars (record.stet).
+- When a round is added to your record, its dish keeps the better of its old and new stars, and no other dish changes. Your first unwon dish is the earliest with no stars (record.stet).
 
 The guide, and looking back:
 
-- The guide starts off, and is switched exactly while there's a try left. A round never forgets that it was on (round.stet, play.stet).
+- The guide is off at first. It can be switched while there's a try left, and not after. A round never forgets that it was on (round.stet, play.stet).
 - Neither switching it nor looking back spends, returns or alters a try. A new cut picks itself, and looking back with a try left switches the guide off (play.stet).
-- The guide gives the same cut for the same whole degree or center. It never moves a ring's center, and if any size of ring there halves the bread, so does the guide's (guide.stet).
+- The guide gives the same cut for the same whole degree or center, and never moves a ring's center (guide.stet).
+- If the cutter has a size that halves the bread from that center, give or take four crumbs, the guide finds one. That it halves the bread with the knife is only tested (guide.stet).
 
 Which way round the green line is:
 
 - With a try picked, it never ends more than 90 degrees from that try's knife (sweep.stet).
-- The sweep is turned exactly when it would otherwise do so, and any other is left as it was served. It keeps its steps and their order. Each turned line points exactly the other way, with no spot that a crumb could have between it and the original (sweep.stet).
-- Turning a line gives every crumb to the other worker. Either way round, each step gives Mo 450 crumbs of bread, and has the same score (half_turn.stet, sweep.stet).
-- The way round isn't stored, and working it out only reads the round. Picking a try, showing the answer, skipping and watching again never change a try, its score or the stars (play.stet).
+- The sweep is turned only if it would otherwise end more than 90 degrees away (sweep.stet).
+- A turned sweep has the same lines in the same order, each pointing exactly the other way. A line may shift by a hair, but never far enough for a crumb to lie between its old and new places (sweep.stet).
+- Turning a line gives every crumb to the other worker. So Mo still has 450 crumbs of bread all through the sweep, and no line's score changes (half_turn.stet, sweep.stet).
+- Picking a try, showing the answer, skipping and watching again never change a try, its score or the stars (play.stet). Nor can the way round, which is worked out from the picked try and never stored.
 
 ## What's checked on every call
 
@@ -130,6 +135,7 @@ Turning a knife's sweep would panic on meeting a ring in it, or on shifting a li
 - That the side which a crumb is counted on is the side where it's drawn. The tests read the canvas's pixels.
 - What each press does, that the page's keys make those presses, and that a drag and the slider can reach any cut that the keys can.
 - That the page draws the answer only once the round has stopped taking cuts, and that picking a dish starts the new round on a fresh lunch.
+- That each win is added to your record, and that the browser keeps it. A saved record that can't be read counts as no stars.
 - That a link goes on serving the same lunch, which is pinned for one seed of each dish.
 - That the guided knife keeps its angle and halves the bread at every degree, and that one of those degrees wins. It's tested on 12 seeds of each knife dish. The kitchen doesn't check that a lunch can be won with the guide on.
 - That the page passes each move through the guide while it's on, and that looking back puts the tool on the picked cut.
