@@ -40,3 +40,40 @@ All of the play was on the built page in Chromium, by mouse, touch and keyboard.
 - Changing the picked try about 60 times in one sweep, which kept the bread at 450 and still took five seconds.
 - A copied link, odd and extreme seeds, two tabs, Back, and storage that's full or damaged.
 - Double presses, a held Enter, two fingers, a right click in a drag, reduced motion, a slow processor, and screens from 320 to 1,366 pixels wide.
+
+## 2027-01-08, a second look, at 1e5a364
+
+Two more bugs, both in what the page shows. Neither changes a score or the saved stars. The code is the same as in the review above, so its two bugs still stand.
+
+### Bugs
+
+1. **If the browser restarts its graphics, the lunch vanishes and the round goes on without it.** A browser does that after a fault in the graphics driver, for example.
+   - Input: in Chromium with an accelerated canvas, open `/?lunch=toast&seed=9` and cut at 50 degrees. Restart the graphics process, which I did by DevTools' `Browser.crashGpuProcess`. The canvas gets `contextlost` and then `contextrestored`. Press E twice, and then **Show answer**.
+   - Right answer: the road and the food are drawn again. The browser has given the canvas back, there are two tries left, and nobody can aim without seeing the food.
+   - What it did: the road went blank, with no message. After E, the knife came back with no food under it, away from the middle where it really was, and left a trail. The sweep was a smear of pink and blue, still with no food.
+   - Cuts still spend tries. At `/?lunch=pickled&seed=14` on a 390 by 800 screen, E and C after the restart spent Cut 1 on an empty road.
+   - A new lunch mends it, and so does a resize that changes the road's width. Only the resize keeps the round.
+   - Without a GPU, start Chromium with `--enable-gpu --use-angle=swiftshader --enable-unsafe-swiftshader --ignore-gpu-blocklist --enable-gpu-rasterization`.
+
+2. **In a high-contrast theme, every win shows three stars, and so do dishes that were never played.**
+   - Input: with nothing saved, turn on forced colors, as Windows' contrast themes do. I emulated `forced-colors: active`. At `/?lunch=toast&seed=9`, cut at 50, 60 and 33 degrees.
+   - Right answer: one star on the sign, since README.md gives a win "one at the last" try, and none under dishes 2 to 8.
+   - What it did: it saved one star, but the sign showed three solid stars, all alike. So did each of dishes 2 to 8. In the menu, only the dish in play shows its true stars, in a light theme or a dark one.
+   - The seesaws' beams vanish too, though their numbers stay.
+
+### For the owner to decide
+
+- A cut that looks the same as a weighed one can spend a try. At `/?lunch=pickled&seed=14`, press G, C and **Cut 1**, which says "Already weighed" at 221 mm. Press E, Q and C. The ring has the same center and still says 221 mm, but differs by a fraction of a millimeter, so it's taken as Cut 2 and scores 41 again.
+- On a Russian keyboard layout, the Q, E, C and G keys do nothing.
+- Where the browser blocks storage, a win brings up "Your changes couldn't be saved on this device". At 1,366 by 768, that covers the answer button and most of **Next lunch**.
+
+### What I tried
+
+All of it was on the built page in Chromium. Touch, the contrast themes and the keyboard layout were emulated. Apart from the above, I found nothing wrong.
+
+- About 1,500 random steps, mostly mouse drags, with releases off the road, keys pressed in a drag, resizes, and 105 changes of dish at random moments. Nothing threw an error, no drag stuck, and each new round started clean. All 59 guided cuts that I read off the scales halved the bread.
+- The help: keys pressed while it's open, and a double press on **Back to lunch** at 26 window sizes. In many of them it lies over the controls, but no press got through.
+- Caps Lock, Ctrl+C, G while the slider has the focus, and dragging a handle away and back before cutting again.
+- Back to a page that the browser hadn't kept, which doesn't switch the guide on again. A tab hidden in the middle of the sweep.
+- Blocked storage, a refused clipboard, and links with extra or reordered parts.
+- The ring's longest message on a 390 by 800 phone, and a phone on its side.
