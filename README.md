@@ -7,6 +7,7 @@ It's a web page written in Stet, whose pages are experimental. It has only been 
     stet run --watch    # serves the page, and needs Node 22.15 or later
     stet prove
     stet test           # needs Chromium
+    stet test --scripts # also runs test/, which needs Python 3
 
 ## How to play
 
@@ -34,6 +35,7 @@ Once you've won, run out of tries or asked for the answer, a green cut sweeps ro
 - A win earns three stars at the first try, one at the last, and two in between. Once the guide has been on in a round, it earns one fewer, but at least one. The browser keeps your best for each dish.
 - Every dish is open from the start, and is flattened afresh each time it's picked. Unless you're at a linked lunch, a reload serves the first dish that you haven't won.
 - The link button copies an address that serves the very same lunch. A linked lunch may be replayed, and earns stars like any other.
+- If the browser restarts its graphics, the picture comes back by itself, and the round goes on as it was.
 - A 390 by 800 phone shows the road, the controls and the verdict together. The scales come below them.
 
 The bread guide:

@@ -2,7 +2,7 @@
 import browser
 import ./aim
 import ./game
-import ./paint/scene { Easel, Scene }
+import ./paint/scene { Canvases, Easel, Scene }
 import ./vector { Vector, road }
 
 const most_pixels = 2640
@@ -31,13 +31,21 @@ fn pixels_across(canvas: HTMLCanvasElement) -> Int {
   (F64(canvas.client_width) * window.device_pixel_ratio).to_int_clamped(4, most_pixels)
 }
 
-// The road and the food are painted once for each lunch and size, and a frame only if it differs.
+// A browser that restarts its graphics gives each canvas back blank, and with its pen reset.
+var is_wiped = false
+
+// The road and the food are painted once for each lunch, size and wipe, and a frame only if it
+// differs.
 fn animate(canvas: HTMLCanvasElement) {
+  canvases = Canvases(canvas)
+  for used in canvases.all() { used.on_contextrestored(_ => @is_wiped = true) }
+
   loop {
+    @is_wiped = false
     (order, pixels) = (game.order, pixels_across(canvas))
-    easel = Easel(canvas, pixels, zoom_at(F64(canvas.client_width)), game.round.lunch.portions)
+    easel = Easel(canvases, pixels, zoom_at(F64(canvas.client_width)), game.round.lunch.portions)
     var painted: Scene? = none
-    while order == game.order and pixels == pixels_across(canvas) {
+    while order == game.order and pixels == pixels_across(canvas) and not @is_wiped {
       if painted != @scene { easel.paint(@scene) }
       painted = @scene
       _ = await Window.next_frame()

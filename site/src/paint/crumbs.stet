@@ -5,7 +5,7 @@ import random { Rng }
 import ../scales { Food, Portion }
 import ../spill { between }
 import ../vector { Vector }
-import ./pen { Pen, disc, new_layer, stamp }
+import ./pen { Pen, disc, fit, new_layer, stamp }
 
 type Colors { rind: Str, smear: Str, dark: Str, light: Str }
 
@@ -42,7 +42,7 @@ pub fn paint(pen: Pen, portions: [Portion]) {
 
 // Outlines the bread on top of the other foods, to show where it ends beneath them.
 pub fn paint_crust(pen: Pen, bread: Portion, zoom: F64) {
-  crust = new_layer(pen.canvas.width)
+  crust = fit(new_layer(), pen.canvas.width)
   crust.fill_style = crust_color
   for crumb in bread.crumbs {
     disc(crust, Vector.of(crumb), crust_distance + crust_width * zoom)

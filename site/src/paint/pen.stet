@@ -17,7 +17,7 @@ pub fn fit(canvas: HTMLCanvasElement, pixels: Int) -> Pen {
 }
 
 // A hidden canvas, for a picture that's too slow to paint at every frame.
-pub fn new_layer(pixels: Int) -> Pen { fit(document.create_element("canvas"), pixels) }
+pub fn new_layer() -> HTMLCanvasElement { document.create_element("canvas") }
 
 pub fn stamp(pen: Pen, layer: Pen) { pen.draw_image(layer.canvas, 0, 0, road.x, road.y) }
 

@@ -18,16 +18,25 @@ pub type Scene =
   | parting(cut: Cut, progress: F64, picked_cut: Cut?)
   | sweeping(cut: Cut, wake: List<Cut>, picked_cut: Cut?)
 
+// The canvas that's on the page, and the hidden ones that its frames are made from.
+pub type Canvases { shown: HTMLCanvasElement, ground: HTMLCanvasElement, food: HTMLCanvasElement }
+
+pub fn Canvases.new(shown: HTMLCanvasElement) -> Canvases {
+  Canvases { shown, ground: new_layer(), food: new_layer() }
+}
+
+pub fn Canvases.all(self) -> List<HTMLCanvasElement> { [@shown, @ground, @food] }
+
 // `zoom` enlarges the handles and labels on a small screen.
 pub type Easel { pen: Pen, ground: Pen, food: Pen, zoom: F64, has_pickle: Bool }
 
-pub fn Easel.new(canvas: HTMLCanvasElement, pixels: Int, zoom: F64, portions: [Portion]) -> Easel {
-  (ground, food) = (new_layer(pixels), new_layer(pixels))
+pub fn Easel.new(canvases: Canvases, pixels: Int, zoom: F64, portions: [Portion]) -> Easel {
+  (ground, food) = (fit(canvases.ground, pixels), fit(canvases.food, pixels))
   asphalt.paint(ground)
   crumbs.paint(food, portions)
   crumbs.paint_crust(food, portions[0], zoom)
   has_pickle = portions.any(portion => portion.food == :pickle)
-  Easel { pen: fit(canvas, pixels), ground, food, zoom, has_pickle }
+  Easel { pen: fit(canvases.shown, pixels), ground, food, zoom, has_pickle }
 }
 
 pub fn Easel.paint(self, scene: Scene) {
