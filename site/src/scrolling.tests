@@ -1,0 +1,64 @@
+// These test that the controls stay under a finger, on a page that's scrolled down.
+import test_tabs { BrowserTab, css, open_blank_tab, wait }
+import ./helpers { cut_and_wait, shown_scores }
+
+with test_tabs
+
+const page = css(".page")
+
+fn open_phone(link: Str, width: Int, height: Int) -> BrowserTab {
+  tab = open_blank_tab()
+  tab.add_touch_screen()
+  tab.resize(width, height)
+  tab.visit(link)
+  tab.set_frame_rate(10)
+  wait(3s)
+  tab
+}
+
+fn scroll_to_foot(tab: BrowserTab) {
+  tab.scroll_by(css(".scales"), 0.0, 5000.0)
+  wait(500ms)
+  expect tab.bounding_box(page).y < 0.0
+}
+
+// Both taps land on one spot of the screen, which starts `x` and `y` from the button's corner.
+fn double_tap(tab: BrowserTab, button: Str, x: F64, y: F64, gap: Duration) {
+  box = tab.bounding_box(button)
+  for _ in 0..2 {
+    corner = tab.bounding_box(page)
+    tab.finger_down(page, box.x + x - corner.x, box.y + y - corner.y)
+    tab.finger_up()
+    wait(gap)
+  }
+}
+
+test "a double tap on Cut and weigh neither moves the knife nor switches the guide" {
+  set_time_limit(120s)
+  tab = open_phone("/?lunch=toast&seed=9", 412, 915)
+  scroll_to_foot(tab)
+  (x, gap) = each((50.0, 200ms), (tab.bounding_box("Cut and weigh").width - 55.0, 550ms))
+  double_tap(tab, "Cut and weigh", x, 12.0, gap)
+  expect shown_scores(tab) == ["1", "–", "–"] and tab.value("Angle") == "90"
+  expect not tab.is_checked("Bread guide") and tab.is_visible("Costs a star")
+}
+
+test "a double tap on Cut and weigh doesn't resize the ring" {
+  set_time_limit(120s)
+  tab = open_phone("/?lunch=pickled&seed=14", 412, 915)
+  scroll_to_foot(tab)
+  double_tap(tab, "Cut and weigh", 50.0, 12.0, 200ms)
+  expect shown_scores(tab) == ["2", "–", "–", "–", "–"] and tab.value("Radius") == "150"
+}
+
+test "a double tap on Another helping leaves the new lunch untouched" {
+  set_time_limit(120s)
+  tab = open_phone("/?lunch=toast&seed=9", 390, 800)
+  cut_and_wait(tab)
+  tab.click("Show answer")
+  wait(6s)
+  scroll_to_foot(tab)
+  double_tap(tab, "Another helping", 40.0, 2.0, 200ms)
+  expect shown_scores(tab) == ["–", "–", "–"] and tab.value("Angle") == "90"
+  expect not tab.is_checked("Bread guide") and tab.is_visible("Costs a star")
+}
