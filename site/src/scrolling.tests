@@ -19,11 +19,11 @@ fn open_phone(link: Str, width: Int, height: Int) -> BrowserTab {
 fn scroll_to_foot(tab: BrowserTab) {
   tab.scroll_by(css(".scales"), 0.0, 5000.0)
   wait(500ms)
-  expect tab.bounding_box(page).y < 0.0
 }
 
 // Both taps land on one spot of the screen, which starts `x` and `y` from the button's corner.
 fn double_tap(tab: BrowserTab, button: Str, x: F64, y: F64, gap: Duration) {
+  expect tab.bounding_box(page).y < 0.0
   box = tab.bounding_box(button)
   for _ in 0..2 {
     corner = tab.bounding_box(page)
@@ -61,4 +61,40 @@ test "a double tap on Another helping leaves the new lunch untouched" {
   double_tap(tab, "Another helping", 40.0, 2.0, 200ms)
   expect shown_scores(tab) == ["–", "–", "–"] and tab.value("Angle") == "90"
   expect not tab.is_checked("Bread guide") and tab.is_visible("Costs a star")
+}
+
+// This gives every button each of its jobs, and goes on from the knife to the cutter.
+const presses: List<Text> = [
+  "Cut and weigh", "Cut 1", "Bread guide", "Cut and weigh", "Skip ahead", "Watch again",
+  "Next lunch", "Cut and weigh", "Bread guide", "Show answer", "Another helping",
+]
+
+// On the last screen, the controls only just fit in one row.
+test "no press moves any control, at once or in what it sets going" {
+  set_time_limit(240s)
+  (width, height) = each((412, 915), (340, 740), (768, 1024), (844, 390), (1025, 640))
+  tab = open_phone("/?lunch=platter&seed=26", width, height)
+  tab.set_frame_rate(4)
+  for control in presses {
+    scroll_to_foot(tab)
+    places = tab.bounding_boxes(css(".controls > *"))
+    tab.tap(control)
+    for pause in [0s, 1s, 2s] {
+      wait(pause)
+      expect (control, tab.bounding_boxes(css(".controls > *"))) == (control, places)
+    }
+  }
+}
+
+test "a tap on a control that's mostly off the screen doesn't scroll the page" {
+  control = each(".guide", ".controls .primary")
+  tab = open_phone("/?lunch=toast&seed=9", 390, 300)
+  tab.scroll_by(css("h1"), 0.0, tab.bounding_box(css(control)).y - 290.0)
+  wait(500ms)
+  (box, corner) = (tab.bounding_box(css(control)), tab.bounding_box(page))
+  tab.finger_down(page, box.x + 40.0 - corner.x, box.y + 5.0 - corner.y)
+  tab.finger_up()
+  wait(500ms)
+  expect tab.is_checked("Bread guide") or shown_scores(tab)[0] == "1"
+  expect tab.bounding_box(css(control)) == box
 }
