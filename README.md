@@ -30,6 +30,7 @@ Once you've won, run out of tries or asked for the answer, a green cut sweeps ro
 - A cut that's already been weighed in this round is refused at no cost, and the page says which it was. Sliding the knife exactly along its own length doesn't make a new cut. Half a turn does, since it swaps the shares.
 - Nothing asks before ending a round: not a reload, a press on a dish, or **Show answer**.
 - While you have a try left, moving the cut ends the roller or the weighing at once.
+- A press leaves the controls where they were under your finger, however the page is scrolled. Where the page would get shorter, it keeps blank room at its foot until you scroll up.
 - A double press of a button under the road counts as one press, and so does holding C down.
 - Every lunch can be won by the keys alone, and none without moving the tool. The guide's own shift counts as a move, even if it happens to win.
 - A win earns three stars at the first try, one at the last, and two in between. Once the guide has been on in a round, it earns one fewer, but at least one. The browser keeps your best for each dish.

@@ -19,6 +19,12 @@
 
 html, body { background: var(--ink) }
 
+/* Otherwise a lunch whose panel needs a scroll bar would move the controls. A touch screen's scroll
+   bar takes no room. */
+@media not all and (pointer: coarse) {
+  html { scrollbar-gutter: stable }
+}
+
 body::before {
   content: "";
   display: block;
@@ -138,7 +144,9 @@ nav { display: flex; gap: 6px }
 /* The controls under the road. */
 
 .controls { display: flex; flex-wrap: wrap; align-items: center; gap: 10px; margin-top: 12px }
-.controls > button { flex: 1 0 7.5em; padding-inline: 6px; min-height: 46px }
+
+/* A button's words never change its size, which would move the others. */
+.controls > button { flex: 1 0 7.5em; min-width: 0; min-height: 46px; padding-inline: 2px; line-height: 1.2; white-space: normal }
 .controls .primary { flex-basis: 9em; background: var(--sign); color: var(--ink); font-size: 1.05rem; font-weight: 700 }
 
 .attempts { display: flex; flex: 2 0 170px; gap: 4px; margin: 0; padding: 0; list-style: none }
@@ -168,9 +176,12 @@ nav { display: flex; gap: 6px }
 .slider input { grid-area: 2 / 1 / auto / -1; width: 100% }
 .slider span { text-align: end; font-variant-numeric: tabular-nums; white-space: nowrap }
 
-.guide { display: grid; flex: none; grid-template-columns: auto 4.2em; gap: 3px 5px; margin: 0; line-height: 1.1; white-space: nowrap }
+.guide { position: relative; display: grid; flex: none; grid-template-columns: auto 4.2em; gap: 3px 5px; margin: 0; line-height: 1.1; white-space: nowrap }
 .guide span { grid-column: 1 / -1 }
 .guide small { grid-column: 2; align-self: center; font-size: 0.72rem }
+
+/* The switch itself takes a press on its words, since a label would scroll it into view. */
+.guide input::after { content: ""; position: absolute; inset: 0 }
 
 @container (625px <= width < 760px) {
   .controls { column-gap: 6px }

@@ -7,6 +7,7 @@ import ./help { Help }
 import ./keys
 import ./menu { Dish }
 import ./panel { Panel }
+import ./scrolling { Strut }
 import ./stage { Stage }
 import ./stars { StarRow, WinSign }
 
@@ -27,6 +28,7 @@ view Page() {
       </section>
       <Panel/>
     </main>
+    <Strut/>
     <toasts.ToastList/>
     <tooltips.Tooltips/>
   </div>

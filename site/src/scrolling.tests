@@ -1,6 +1,7 @@
 // These test that the controls stay under a finger, on a page that's scrolled down.
 import test_tabs { BrowserTab, css, open_blank_tab, wait }
 import ./helpers { cut_and_wait, shown_scores }
+import ./vector { Vector }
 
 with test_tabs
 
@@ -69,6 +70,18 @@ const presses: List<Text> = [
   "Next lunch", "Cut and weigh", "Bread guide", "Show answer", "Another helping",
 ]
 
+// Otherwise `tap` would scroll to the control by itself.
+fn scroll_as_far_as_shows(tab: BrowserTab, control: Str) {
+  tab.scroll_by(css(".controls"), 0.0, tab.bounding_box(control).y - 1.0)
+  wait(500ms)
+}
+
+// A button that's held down shrinks a little about its middle, so it's the middles that count.
+fn middles_of_controls(tab: BrowserTab) -> List<Vector> {
+  tab.bounding_boxes(css(".controls > *"))
+    .map(box => Vector { x: box.x + box.width / 2.0, y: box.y + box.height / 2.0 })
+}
+
 // On the last screen, the controls only just fit in one row.
 test "no press moves any control, at once or in what it sets going" {
   set_time_limit(240s)
@@ -76,12 +89,14 @@ test "no press moves any control, at once or in what it sets going" {
   tab = open_phone("/?lunch=platter&seed=26", width, height)
   tab.set_frame_rate(4)
   for control in presses {
-    scroll_to_foot(tab)
-    places = tab.bounding_boxes(css(".controls > *"))
+    scroll_as_far_as_shows(tab, control)
+    places = middles_of_controls(tab)
     tab.tap(control)
     for pause in [0s, 1s, 2s] {
       wait(pause)
-      expect (control, tab.bounding_boxes(css(".controls > *"))) == (control, places)
+      for index, middle in middles_of_controls(tab) {
+        expect (middle - places[index]).length() < 0.01
+      }
     }
   }
 }
@@ -97,4 +112,18 @@ test "a tap on a control that's mostly off the screen doesn't scroll the page" {
   wait(500ms)
   expect tab.is_checked("Bread guide") or shown_scores(tab)[0] == "1"
   expect tab.bounding_box(css(control)) == box
+}
+
+test "the room that's kept at the page's foot goes once it has been scrolled out of view" {
+  tab = open_phone("/?lunch=toast&seed=9", 412, 915)
+  scroll_to_foot(tab)
+  tab.tap("Cut and weigh")
+  kept = tab.bounding_box(page)
+  expect kept.y + kept.height < 900.0
+
+  tab.scroll_by(css(".scales"), 0.0, -100.0)
+  wait(500ms)
+  scroll_to_foot(tab)
+  box = tab.bounding_box(page)
+  expect (box.y + box.height - 915.0).abs() <= 1.0
 }
