@@ -66,6 +66,19 @@ test "a double press does what the button said, and no more, however it's made" 
   }
 }
 
+test "a double tap switches the guide once" {
+  tab = helpers.open_link("/?lunch=toast&seed=9")
+  for _ in 0..2 {
+    tab.tap("Bread guide")
+    wait(150ms)
+  }
+
+  expect tab.is_checked("Bread guide") and tab.is_visible("Paid for")
+  wait(2s)
+  tab.tap("Bread guide")
+  expect not tab.is_checked("Bread guide")
+}
+
 test "a drag that starts as soon as the page asks for a move isn't lost" {
   tab = open_lunch(:toast)
   tab.press("c")
