@@ -2,7 +2,7 @@
 """A double click is one press, however slow the mouse's setting lets it be."""
 import time
 
-from support.chromium import ANSWER_BUTTON, TOAST, Tab, expect_equal, run
+from support.chromium import ANSWER_BUTTON, MAIN_BUTTON, TOAST, Tab, expect_equal, run
 
 SWITCH = ".guide input"
 
@@ -40,7 +40,46 @@ def a_double_click_switches_the_guide_once(browser):
         expect_equal(guide(tab), [False, "Paid for"], "after another click")
 
 
+def what_shows(tab):
+    """All that a press can change, but for the scales, which move during a sweep."""
+    return tab.texts("h2, h4, .commentary, .controls") + guide(tab)
+
+
+def what_each_press_shows(browser, press):
+    """Gives every control each of its jobs, in a round that the guide wins and the one after."""
+    with Tab(browser, "/?lunch=platter&seed=26", media={"prefers-reduced-motion": "reduce"}) as tab:
+        for control, words in [
+            (MAIN_BUTTON, "Cut and weigh"),
+            (".attempt.made small", "Cut 1"),
+            (SWITCH, ""),
+            (SWITCH, ""),
+            (".guide span", "Bread guide"),
+            (MAIN_BUTTON, "Cut and weigh"),
+            (ANSWER_BUTTON, "Skip ahead"),
+            (ANSWER_BUTTON, "Watch again"),
+            (MAIN_BUTTON, "Next lunch"),
+            (ANSWER_BUTTON, "Show answer"),
+            (MAIN_BUTTON, "Another helping"),
+        ]:
+            tab.wait_until(lambda: tab.texts(control) == [words], f"a control says {words}")
+            press(tab, control)
+            yield what_shows(tab)
+            time.sleep(0.6)
+
+
+def every_slow_double_click_does_just_what_one_click_does(browser):
+    def click(tab, control):
+        tab.click(control)
+        time.sleep(0.65)
+
+    single = list(what_each_press_shows(browser, click))
+    double = what_each_press_shows(browser, lambda tab, control: double_click(tab, control, 0.65))
+    for index, shown in enumerate(double):
+        expect_equal(shown, single[index], f"press {index + 1}")
+
+
 run(
     a_slow_double_click_neither_skips_the_sweep_nor_starts_it_over,
     a_double_click_switches_the_guide_once,
+    every_slow_double_click_does_just_what_one_click_does,
 )

@@ -1,5 +1,5 @@
 import test_tabs { BrowserTab, becomes_true, css, open_tab, wait }
-import ./helpers { canvas, drag_on_road, open_lunch, point_on_road }
+import ./helpers { canvas, drag_on_road, every_press, guided_win, open_lunch, point_on_road }
 
 with test_tabs
 
@@ -77,6 +77,66 @@ test "a double tap switches the guide once" {
   wait(2s)
   tab.tap("Bread guide")
   expect not tab.is_checked("Bread guide")
+}
+
+fn press_once(tab: BrowserTab, control: Str, how: Press) {
+  match how {
+    :click => tab.click(control)
+    :tap => tab.tap(control)
+    :enter | :space => tab.press_in(control, how.name)
+  }
+}
+
+// A button's name changes with its job, so the second half finds it by its place.
+fn place_of(control: Str) -> Text {
+  match control {
+    "Bread guide" | "Cut 1" => control
+    "Show answer" | "Skip ahead" | "Watch again" => css(".controls > button:not(.primary)")
+    else => css(".controls .primary")
+  }
+}
+
+// This leaves out the scores and the slider, since each tab's next lunch is its own.
+fn state_of(tab: BrowserTab) -> (List<Text>, Bool) {
+  words = tab.texts(css("h2, .made small, .guide, .controls > button, .hint, .refusal"))
+  (words, tab.is_checked("Bread guide"))
+}
+
+test "every double tap or key press does just what one does" {
+  set_time_limit(300s)
+  (how, gap) = each((Press.tap, 200ms), (Press.tap, 550ms), (Press.space, 400ms))
+  (single, double) = (open_tab(guided_win), open_tab(guided_win, browser: "other"))
+  for tab in [single, double] { tab.set_frame_rate(4) }
+
+  for control in every_press {
+    wait(3s)
+    for tab in [single, double] { press_once(tab, control, how) }
+
+    wait(gap)
+    press_once(double, place_of(control), how)
+    expect state_of(double) == state_of(single)
+  }
+}
+
+test "a double press that starts too soon to count doesn't end by spending a try" {
+  tab = open_tab("/?lunch=toast&seed=9")
+  tab.set_frame_rate(10)
+  wait(2200ms)
+  expect tab.is_disabled("Cut and weigh")
+  tab.press_in("Cut and weigh", "enter")
+  wait(450ms)
+  tab.press("enter")
+  expect tab.is_enabled("Cut and weigh") and tab.count(css(".attempts .made")) == 0
+}
+
+test "two separate clicks, or two presses of G, switch the guide twice however quick they are" {
+  tab = open_lunch(:toast)
+  is_by_key = each(false, true)
+  for is_on in [true, false] {
+    if is_by_key { tab.press("g") } else { tab.click("Bread guide") }
+    expect tab.is_checked("Bread guide") == is_on
+    wait(300ms)
+  }
 }
 
 test "a drag that starts as soon as the page asks for a move isn't lost" {

@@ -87,6 +87,15 @@ pub fn cut_at_settings(tab: BrowserTab, settings: [Int]) {
   }
 }
 
+// At this lunch, the resting knife loses, and wins once the guide is on.
+pub const guided_win = "/?lunch=platter&seed=26"
+
+// Three seconds apart, these give every control each of its jobs at that lunch and the next.
+pub const every_press: List<Text> = [
+  "Cut and weigh", "Cut 1", "Bread guide", "Cut and weigh", "Skip ahead", "Watch again",
+  "Next lunch", "Bread guide", "Bread guide", "Cut and weigh", "Show answer", "Another helping",
+]
+
 pub fn shown_scores(tab: BrowserTab) -> List<Text> { tab.texts(css(".attempts b")) }
 
 // The crumbs of each food that the scales show for Mo and for Bert.

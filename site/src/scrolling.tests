@@ -1,6 +1,6 @@
 // These test that the controls stay under a finger, on a page that's scrolled down.
 import test_tabs { BrowserTab, css, open_blank_tab, wait }
-import ./helpers { cut_and_wait, shown_scores }
+import ./helpers { cut_and_wait, every_press, guided_win, shown_scores }
 import ./vector { Vector }
 
 with test_tabs
@@ -64,12 +64,6 @@ test "a double tap on Another helping leaves the new lunch untouched" {
   expect not tab.is_checked("Bread guide") and tab.is_visible("Costs a star")
 }
 
-// This gives every button each of its jobs, and goes on from the knife to the cutter.
-const presses: List<Text> = [
-  "Cut and weigh", "Cut 1", "Bread guide", "Cut and weigh", "Skip ahead", "Watch again",
-  "Next lunch", "Cut and weigh", "Bread guide", "Show answer", "Another helping",
-]
-
 // Otherwise `tap` would scroll to the control by itself.
 fn scroll_as_far_as_shows(tab: BrowserTab, control: Str) {
   tab.scroll_by(css(".controls"), 0.0, tab.bounding_box(control).y - 1.0)
@@ -86,9 +80,9 @@ fn middles_of_controls(tab: BrowserTab) -> List<Vector> {
 test "no press moves any control, at once or in what it sets going" {
   set_time_limit(240s)
   (width, height) = each((412, 915), (340, 740), (768, 1024), (844, 390), (1025, 640))
-  tab = open_phone("/?lunch=platter&seed=26", width, height)
+  tab = open_phone(guided_win, width, height)
   tab.set_frame_rate(4)
-  for control in presses {
+  for control in every_press {
     scroll_as_far_as_shows(tab, control)
     places = middles_of_controls(tab)
     tab.tap(control)
