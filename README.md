@@ -31,7 +31,7 @@ Once you've won, run out of tries or asked for the answer, a green cut sweeps ro
 - Nothing asks before ending a round: not a reload, a press on a dish, or **Show answer**.
 - While you have a try left, moving the cut ends the roller or the weighing at once.
 - A press leaves the controls where they were under your finger, however the page is scrolled. Where the page would get shorter, it keeps blank room at its foot until you scroll up.
-- A double press of a button under the road counts as one press, and so does holding C down.
+- A double press of a button under the road, or of the guide's switch, counts as one press, and so does holding C down. It's double if the browser counts it so, however slow it is. So is a second press within half a second, or 0.7 by finger, unless the tool has moved in between.
 - Every lunch can be won by the keys alone, and none without moving the tool. The guide's own shift counts as a move, even if it happens to win.
 - A win earns three stars at the first try, one at the last, and two in between. Once the guide has been on in a round, it earns one fewer, but at least one. The browser keeps your best for each dish.
 - Every dish is open from the start, and is flattened afresh each time it's picked. Unless you're at a linked lunch, a reload serves the first dish that you haven't won.
@@ -41,7 +41,7 @@ Once you've won, run out of tries or asked for the answer, a green cut sweeps ro
 
 The bread guide:
 
-- It starts off at each lunch, can be switched while there's a try left, and costs no try. Switching it off leaves the tool where it is. Each click switches it, but holding G down does so only once. Switching it ends a drag.
+- It starts off at each lunch, can be switched while there's a try left, and costs no try. Switching it off leaves the tool where it is. A double click or tap switches it once, and so does holding G down. Two clicks that the browser counts as separate switch it twice, however quick they are, and so do two presses of G. Switching it ends a drag.
 - The switch says "Costs a star", or "Free now" at the last try, when a win earns one either way. Once it has been on, it says "Paid for".
 - While it's on, the tool keeps the bread halved: 450 crumbs each, give or take four. The same angle or center always gives the same cut. Nothing is weighed until you cut.
 - With the knife you choose only the angle, in whole degrees, by any drag, the slider, or Q and E. The arrows don't move it, though they still work a slider that has the focus. Where it lies along a row of crumbs, the guide may tilt it by up to a tenth of a degree to part them.

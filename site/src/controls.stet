@@ -2,12 +2,9 @@
 import ./aim
 import ./cut { largest_radius, smallest_radius, units_per_millimeter }
 import ./game
+import ./presses { once }
 import ./round { cuts_allowed }
 import ./scales { winning_score }
-
-// A button whose job has just changed takes no press for this long, so that the second half of a
-// double press doesn't do the new job.
-const double_press = 500ms
 
 pub view Controls() {
   <div class="controls">
@@ -54,7 +51,7 @@ view GuideSwitch() {
       aria-describedby="guide-price"
       disabled={not game.can_aim}
       checked={game.is_guided}
-      on.change={game.switch_guide(checked)}
+      on.click={once(:guide_switch, event, () => game.switch_guide(not game.is_guided))}
     />
     <small id="guide-price">
       if game.round.guide != :unused {
@@ -68,15 +65,8 @@ view GuideSwitch() {
   </label>
 }
 
-action toggle_sweep() {
-  skip if running
-
-  game.toggle_sweep()
-  await sleep(double_press)
-}
-
 view AnswerButton() {
-  <button on.click={toggle_sweep()}>
+  <button on.click={once(:answer_button, event, () => game.toggle_sweep())}>
     match game.phase {
       :sweeping => "Skip ahead"
       :finished => "Watch again"
@@ -85,20 +75,8 @@ view AnswerButton() {
   </button>
 }
 
-action serve_next() {
-  skip if running
-
-  game.serve(game.next_dish)
-  await sleep(double_press)
-}
-
-// A mouse can be set to double-click more slowly than `double_press`, so its count is checked too.
-fn press_main_button(event: PointerEvent) {
-  if game.is_done {
-    serve_next()
-  } else if not serve_next.running and event.click_count < 2 {
-    game.make_cut()
-  }
+fn cut_or_serve() {
+  if game.is_done { game.serve(game.next_dish) } else { game.make_cut() }
 }
 
 // This stays one element, and is never truly disabled, so that it keeps the keyboard's focus.
@@ -106,7 +84,7 @@ view MainButton() {
   <button
     class="primary"
     aria-disabled={not game.can_cut and not game.is_done}
-    on.click={press_main_button(event)}
+    on.click={once(:main_button, event, () => cut_or_serve())}
   >
     if not game.is_done {
       "Cut and weigh"
