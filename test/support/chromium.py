@@ -148,8 +148,11 @@ class Tab:
     def texts(self, selector):
         return self.each(selector, "it.textContent")
 
+    def boxes(self, selector):
+        return self.each(selector, "it.getBoundingClientRect().toJSON()")
+
     def box(self, selector):
-        [box] = self.each(selector, "it.getBoundingClientRect().toJSON()")
+        [box] = self.boxes(selector)
         return box
 
     def next_frames(self):

@@ -1,0 +1,66 @@
+#!/usr/bin/env python3
+"""A high-contrast theme, light or dark, shows the true stars and the scales."""
+from support.chromium import TOAST, Tab, expect_equal, run
+from support.pixels import SCALE, Screen
+
+
+def stop_the_clock(tab):
+    """Gives every frame the same time, so that a win's sign stays up."""
+    tab.evaluate("""
+        const request = requestAnimationFrame
+        window.requestAnimationFrame = draw => request(() => draw(0))
+    """)
+    tab.next_frames()
+
+
+def in_each_theme(browser, link):
+    for theme in ["light", "dark"]:
+        media = {"forced-colors": "active", "prefers-color-scheme": theme}
+        with Tab(browser, link, media={**media, "prefers-reduced-motion": "reduce"}) as tab:
+            stop_the_clock(tab)
+            yield theme, tab
+
+
+def stars_seen(tab, rows):
+    """Draws each row as it looks: ★ if a star's middle is inked, and ☆ if only its edge is."""
+    screen = Screen(tab)
+
+    def star(row, place):
+        width = row["width"] / 3
+        left = row["x"] + place * width
+        if screen.stands_out(left + width / 2, row["y"] + row["height"] * 0.55) == [True]:
+            return "★"
+        return "☆" if any(screen.stands_out(left, row["y"], width, row["height"])) else "?"
+
+    return ["".join(star(row, place) for place in range(3)) for row in tab.boxes(rows)]
+
+
+def lower_sides(tab):
+    """For each seesaw, whose end is seen to be lower."""
+    screen = Screen(tab)
+
+    def depth(beam, part):
+        inked = screen.stands_out(beam["x"] + part * beam["width"], beam["y"], 0, beam["height"])
+        assert any(inked), "the end of a beam can't be seen"
+        return inked.index(True) / SCALE
+
+    drops = [depth(beam, 0.1) - depth(beam, 0.9) for beam in tab.boxes(".beam")]
+    return ["Mo" if drop > 1 else "Bert" if drop < -1 else "level" for drop in drops]
+
+
+def a_win_at_the_last_try_shows_one_star(browser):
+    for theme, tab in in_each_theme(browser, TOAST):
+        for angle in [50, 60, 33]:
+            tab.cut_at(angle)
+        expect_equal(tab.scores(), ["44", "26", "99"], "the scores")
+        expect_equal(stars_seen(tab, ".win-sign .stars"), ["★☆☆"], f"the {theme} sign")
+        expect_equal(stars_seen(tab, "nav .stars"), ["★☆☆"] + ["☆☆☆"] * 7, f"the {theme} menu")
+
+
+def the_beams_dip_on_the_heavy_side(browser):
+    for theme, tab in in_each_theme(browser, TOAST):
+        tab.cut_at(50)
+        expect_equal(lower_sides(tab), ["Mo", "Mo"], f"the {theme} beams")
+
+
+run(a_win_at_the_last_try_shows_one_star, the_beams_dip_on_the_heavy_side)
