@@ -1,6 +1,8 @@
 #!/usr/bin/env python3
 """A high-contrast theme, light or dark, shows the true stars and the scales."""
-from support.chromium import TOAST, Tab, expect_equal, run
+import json
+
+from support.chromium import ANSWER_BUTTON, PICKLED, TOAST, Tab, expect_equal, run
 from support.pixels import SCALE, Screen
 
 
@@ -63,4 +65,44 @@ def the_beams_dip_on_the_heavy_side(browser):
         expect_equal(lower_sides(tab), ["Mo", "Mo"], f"the {theme} beams")
 
 
-run(a_win_at_the_last_try_shows_one_star, the_beams_dip_on_the_heavy_side)
+def every_count_of_stars_looks_like_itself_whether_or_not_its_dish_is_in_play(browser):
+    record = json.dumps({"stars": {"sandwich": 1, "decker": 2, "platter": 3}})
+    for theme, tab in in_each_theme(browser, TOAST):
+        tab.evaluate(f"""
+            localStorage.record = {record!r}
+            dispatchEvent(new StorageEvent("storage", {{key: "record", storageArea: localStorage}}))
+        """)
+        for dish in range(1, 5):
+            tab.each(f"nav .dish:nth-child({dish})", "it.click()")
+            expected = ["☆☆☆", "★☆☆", "★★☆", "★★★"] + ["☆☆☆"] * 4
+            expect_equal(stars_seen(tab, "nav .stars"), expected, f"the {theme} menu at dish {dish}")
+
+
+def every_beam_shows_level_and_tilted_either_way(browser):
+    for theme, tab in in_each_theme(browser, PICKLED):
+        expect_equal(lower_sides(tab), ["level"] * 3, f"the {theme} beams before a cut")
+        tab.cut_at(254)
+        expect_equal(lower_sides(tab), ["Mo", "Mo", "Bert"], f"the {theme} beams")
+
+
+def no_words_in_the_panel_fade_into_the_page(browser):
+    for theme, tab in in_each_theme(browser, TOAST):
+        tab.cut_at(50)
+        tab.click(ANSWER_BUTTON)
+        screen = Screen(tab)
+        leaves = ".panel :not(:has(*), :empty, .sr-only)"
+        faint = [
+            words
+            for words, box in zip(tab.texts(leaves), tab.boxes(leaves))
+            if not any(screen.stands_out(box["x"], box["y"], box["width"], box["height"]))
+        ]
+        expect_equal(faint, [], f"the faint words in the {theme} theme")
+
+
+run(
+    a_win_at_the_last_try_shows_one_star,
+    the_beams_dip_on_the_heavy_side,
+    every_count_of_stars_looks_like_itself_whether_or_not_its_dish_is_in_play,
+    every_beam_shows_level_and_tilted_either_way,
+    no_words_in_the_panel_fade_into_the_page,
+)
