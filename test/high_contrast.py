@@ -25,7 +25,7 @@ def in_each_theme(browser, link):
 
 def stars_seen(tab, rows):
     """Draws each row as it looks: ★ if a star's middle is inked, and ☆ if only its edge is."""
-    screen = Screen(tab)
+    screen = Screen(tab, tab.boxes(rows))
 
     def star(row, place):
         width = row["width"] / 3
@@ -39,7 +39,7 @@ def stars_seen(tab, rows):
 
 def lower_sides(tab):
     """For each seesaw, whose end is seen to be lower."""
-    screen = Screen(tab)
+    screen = Screen(tab, tab.boxes(".beam"))
 
     def depth(beam, part):
         inked = screen.stands_out(beam["x"] + part * beam["width"], beam["y"], 0, beam["height"])
@@ -89,8 +89,8 @@ def no_words_in_the_panel_fade_into_the_page(browser):
     for theme, tab in in_each_theme(browser, TOAST):
         tab.cut_at(50)
         tab.click(ANSWER_BUTTON)
-        screen = Screen(tab)
         leaves = ".panel :not(:has(*), :empty, .sr-only)"
+        screen = Screen(tab, tab.boxes(leaves))
         faint = [
             words
             for words, box in zip(tab.texts(leaves), tab.boxes(leaves))

@@ -53,6 +53,13 @@ b { font-size: 1.1rem; font-variant-numeric: tabular-nums }
 .margin { position: absolute; inset-block: -3px; border-inline: 1.5px solid white }
 .unweighed :is(.beam, .share) { background: #484b53 }
 
+/* A contrast theme drops backgrounds, so there Mo's share is solid and Bert's is hollow. */
+@media (forced-colors: active) {
+  .beam { outline: 2px solid CanvasText; outline-offset: -2px }
+  .share { background: CanvasText }
+  li::after { forced-color-adjust: none; border-bottom-color: CanvasText }
+}
+
 @media (prefers-reduced-motion: no-preference) {
   .beam { transition: rotate var(--settling, 0.8s) cubic-bezier(0.3, 1.8, 0.5, 1) }
   .share { transition: width var(--settling, 0.8s) }

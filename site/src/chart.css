@@ -3,6 +3,10 @@ svg { display: block; width: 100%; max-height: 14vh; min-height: 80px }
 figcaption { color: var(--muted-foreground); font-size: 0.8rem; text-align: center }
 text { fill: var(--muted-foreground); font-size: 12px }
 
+@media (forced-colors: active) {
+  text { fill: CanvasText }
+}
+
 .paper { fill: var(--ink) }
 .band { fill: var(--fair); opacity: 0.25 }
 

@@ -1,5 +1,12 @@
 .stars { color: #484b53; font-size: 11px; line-height: 1; white-space: nowrap }
 .earned { color: var(--sign) }
+.hollow { display: none }
+
+/* A contrast theme gives every star one color, so their shapes have to differ. */
+@media (forced-colors: active) {
+  .earned, .hollow { display: inline; color: CanvasText }
+  .dim { display: none }
+}
 
 .win-sign {
   position: absolute;

@@ -4,7 +4,8 @@ import ./round { Stars, most_stars }
 pub view StarRow(earned: Stars) {
   <span class="stars" role="img" aria-label={earned.with_noun("star")}>
     <span class="earned">{"★".repeat(earned)}</span>
-    {"★".repeat(most_stars - earned)}
+    <span class="dim">{"★".repeat(most_stars - earned)}</span>
+    <span class="hollow">{"☆".repeat(most_stars - earned)}</span>
   </span>
 }
 
