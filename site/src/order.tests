@@ -24,3 +24,31 @@ test "a plain visit and a good link say nothing" with test_tabs {
     expect link_in_play(tab) == "lunch=club&seed=9" and not tab.is_visible(apology)
   }
 }
+
+// Each part of an address is missing, sound or damaged. A sound one has what it's read as.
+const lunch_parts: List<(Text, Text?)> = [
+  ("", none), ("lunch=decker", "decker"), ("lunch=Decker", none), ("lunch=", none),
+]
+
+const seed_parts: List<(Text, Text?)> = [
+  ("", none), ("seed=-09", "-9"), ("seed=9+", none), ("seed=%zz", none), ("seed", none),
+]
+
+test "any address with a lunch or a seed either serves that lunch or says that it hasn't"
+    with test_tabs {
+  set_time_limit(300s)
+  tab = open_tab("/")
+  tab.set_reduced_motion(true)
+  tab.store(:local, "record", `{"stars":{"toast":1}}`)
+  for (lunch_part, lunch) in lunch_parts {
+    for (seed_part, seed) in seed_parts {
+      tab.visit("/?{lunch_part}&{seed_part}")
+      if lunch is some(name) and seed is some(number) {
+        expect link_in_play(tab) == "lunch={name}&seed={number}" and not tab.is_visible(apology)
+      } else {
+        expect tab.texts(css("h2")) == ["Cheese sandwich"]
+        expect tab.is_visible(apology) == (lunch_part + seed_part != "")
+      }
+    }
+  }
+}
