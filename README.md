@@ -37,6 +37,7 @@ Once you've won, run out of tries or asked for the answer, a green cut sweeps ro
 - Every dish is open from the start, and is flattened afresh each time it's picked. Unless you're at a linked lunch, a reload serves the first dish that you haven't won.
 - The link button copies an address that serves the very same lunch. A linked lunch may be replayed, and earns stars like any other.
 - If the browser restarts its graphics, the picture comes back by itself, and the round goes on as it was.
+- An address that has a lunch or a seed, but doesn't name a lunch, gets what a plain visit would. The panel says so until another lunch is served. Nothing is guessed.
 - In a high-contrast theme, earned stars are solid and the rest are hollow. On each seesaw, Mo's share is solid and Bert's is hollow.
 - A 390 by 800 phone shows the road, the controls and the verdict together. The scales come below them.
 

@@ -121,6 +121,8 @@ nav { display: flex; gap: 6px }
 .panel h2 { font-family: var(--font-heading); font-size: 1.6rem; font-weight: 700 }
 .panel hgroup p { margin: 0; font-size: 0.75rem; letter-spacing: 0.1em; text-transform: uppercase }
 
+.apology { margin: 0; padding: 6px 10px; border: 1px solid; border-radius: 8px; color: var(--sign); font-size: 0.93rem; line-height: 1.35 }
+
 .commentary { min-height: 7rem }
 .commentary h3 { margin: 0; font-size: 1.15rem; font-weight: 700 }
 .commentary h3 small { padding: 2px 6px; border-radius: 5px; background: var(--picked); color: var(--ink); font-size: 0.8rem; vertical-align: 2px }

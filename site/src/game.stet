@@ -20,6 +20,7 @@ live saved = storage.slot("record", Record())
 pub live record = @saved.value
 
 pub var order = linked_order() else fresh_order(@record.first_unwon() else :toast)
+pub var is_link_damaged = has_link() and linked_order() is none
 pub var serving = kitchen.serve(@order.dish, @order.seed)
 var play = Play(@serving.lunch, has_roller: likes_motion())
 pub live round = @play.round
@@ -95,13 +96,16 @@ fn begin_phase() {
 
 fn fresh_order(dish: Dish) -> Order { Order { dish, seed: Random.below(seed_count) } }
 
+fn has_link() -> Bool { router.query("lunch") is not none or router.query("seed") is not none }
+
 fn linked_order() -> Order? {
   Order.read(try router.query("lunch"), try router.query("seed"))
 }
 
 pub fn serve(dish: Dish) {
-  // Once the player moves on from a linked lunch, a reload shouldn't bring it back.
-  if linked_order() is not none { router.replace("/") }
+  // Once the player moves on from a link, a reload shouldn't bring it back.
+  if has_link() { router.replace("/") }
+  @is_link_damaged = false
   @order = fresh_order(dish)
   @serving = kitchen.serve(@order.dish, @order.seed)
   @play = Play(@serving.lunch, has_roller: likes_motion())

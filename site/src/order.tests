@@ -1,4 +1,4 @@
-import test_tabs { BrowserTab, css, open_tab }
+import test_tabs { BrowserTab, css, open_tab, role }
 
 const apology = "That link doesn't name a lunch, so here's another."
 
@@ -12,7 +12,23 @@ test "a damaged link says so, until another lunch is served" with test_tabs {
   tab = open_tab(each("/?lunch=club&seed=9.", "/?lunch=soup&seed=9", "/?lunch=club", "/?seed=9"))
   expect tab.texts(css("h2")) == ["Cheese on toast"] and tab.is_visible(apology)
   tab.click("Lunch 2: Cheese sandwich")
-  expect not tab.is_visible(apology)
+  expect not tab.is_visible(apology) and tab.address() == "/"
+}
+
+test "the message is in view, covers no control, and moves none as it goes" with test_tabs {
+  set_time_limit(120s)
+  (width, height) = each((1366, 650), (390, 800), (360, 640))
+  tab = open_tab("/?lunch=club&seed=9.")
+  tab.resize(width, height)
+  message = tab.bounding_box(role(:alert))
+  expect message.y >= 0.0 and message.y + message.height <= F64(height)
+  expect not tab.bounding_boxes(css("button, input, canvas")).any(box => box.overlaps(message))
+
+  tab.click("Show answer")
+  controls = tab.bounding_box(css(".controls"))
+  expect tab.is_visible(apology)
+  tab.click("Another helping")
+  expect not tab.is_visible(apology) and tab.bounding_box(css(".controls")) == controls
 }
 
 test "a plain visit and a good link say nothing" with test_tabs {

@@ -21,6 +21,9 @@ action copy_link() {
 
 pub view Panel() {
   <section class="panel">
+    if game.is_link_damaged {
+      <p class="apology" role="alert">"That link doesn't name a lunch, so here's another."</p>
+    }
     <header>
       <hgroup>
         <p>"Lunch {game.order.dish.number()} of {menu.Dish.all.size}"</p>
