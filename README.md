@@ -69,14 +69,20 @@ These must always hold:
 1. Every cut weighed with the guide on gives each worker at least 446 crumbs of bread, and is scored like any other.
 2. A round in which the guide was ever on never earns three stars.
 3. Looking back and switching the guide never spend, return or alter a try, and no round weighs the same cut twice.
-4. Every link goes on serving the same lunch, and saved stars are kept.
+4. Every link goes on serving the same lunch, every cut keeps its score, and saved stars are kept.
 5. With a try picked, the green line never ends more than 90 degrees from that try's knife.
 6. Which way round the green line is shown never changes a try, its score or the stars.
+7. A double press of a button under the road, or of the guide's switch, does just what one press does, however the page is scrolled.
+8. The page shows the lunch that's in play, and the stars that you've really earned.
 
 ## Limits
 
 - Lunches that hardly overlap are served. In about one in a thousand, five crumbs of cheese or fewer are on the bread, and in `/?lunch=ploughmans&seed=603740` none are.
 - The page freezes briefly while a lunch is made. One of the hardest, `/?lunch=club&seed=501982`, takes nearly two seconds in a development build.
+- A cut that differs from a weighed one by less than the slider shows is a new cut.
+- The letter keys need a Latin layout.
+- The notice that saving failed can cover the buttons until it's dismissed.
+- On a phone, the handles can hide Mo's tag on the smallest rings.
 
 ## What's proved
 
@@ -149,14 +155,21 @@ Turning a knife's sweep would panic on meeting a ring in it, or on shifting a li
 - That the roaming ring keeps the cheese fair.
 - That some cheese lands on the bread, for one seed of each dish.
 - That the sentences name the food that was picked, with its own worker and number of crumbs.
+- That a double press counts once, and that no press moves the controls. Each control is tried in each of its jobs, by mouse, finger and key, and on five screens. Touch is emulated.
+- That the picture comes back after the graphics restart, which is tried in every phase of a round, on a GPU that's drawn in software.
+- That a high-contrast theme shows the true stars and the beams. The tests read the window's pixels, with the theme emulated.
+- That a damaged link gets its message, and a good one doesn't.
 - All that the page shows and does: the scales, the graph, the words, the pointer, the keys, links and saving.
 
 ## How it's made
 
-In site/src, spill.stet flattens a lunch, and line_search.stet and ring_search.stet look for its answer. The line's sweep is the search itself. The ring's is traced backward from the answer, so it leaves out the dead ends. sweep.stet decides which way round to show it, and half_turn.stet turns a line. reach.stet finds key presses that win. guide.stet fits a cut to the bread. round.stet and play.stet have the rules of play, game.stet has the state, paint/ draws the canvas, and app.stet lays out the views.
+In site/src, spill.stet flattens a lunch, and line_search.stet and ring_search.stet look for its answer. The line's sweep is the search itself. The ring's is traced backward from the answer, so it leaves out the dead ends. sweep.stet decides which way round to show it, and half_turn.stet turns a line. reach.stet finds key presses that win. guide.stet fits a cut to the bread. round.stet and play.stet have the rules of play, game.stet has the state, paint/ draws the canvas, and app.stet lays out the views. presses.stet takes a double press as one, and scrolling.stet keeps the page from shrinking under a finger.
+
+The scripts in test/ drive Chromium over DevTools, for what a page test can't do: restart the graphics, force the colors, show a scroll bar or double-click slowly. To run just one, use `stet build --dev`, and then `SITE=site/tmp/site test/high_contrast.py`.
 
 The page uses Stet's look, icons, dialog, shortcuts, toasts and tooltips. It leaves out these parts:
 
 - extra/gestures and extra/zoomable pan and zoom a picture, but here the picture stays still while a tool turns.
 - extra/data_table is for rows and columns, and the scales are two or three tilting seesaws.
+- A toast isn't used for a damaged link, since it can cover the buttons, and the page can't take it down.
 - widgets/tabs would take the arrow keys, and each press would throw away the lunch in play.
