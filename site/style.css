@@ -147,8 +147,9 @@ nav { display: flex; gap: 6px }
 
 .controls { display: flex; flex-wrap: wrap; align-items: center; gap: 10px; margin-top: 12px }
 
-/* A button's words never change its size, which would move the others. */
-.controls > button { flex: 1 0 7.5em; min-width: 0; min-height: 46px; padding-inline: 2px; line-height: 1.2; white-space: normal }
+/* A control's words never change its size, which would move the others. */
+.controls > * { min-width: 0 }
+.controls > button { flex: 1 0 7.5em; min-height: 46px; padding-inline: 2px; line-height: 1.2; white-space: normal }
 .controls .primary { flex-basis: 9em; background: var(--sign); color: var(--ink); font-size: 1.05rem; font-weight: 700 }
 
 .attempts { display: flex; flex: 2 0 170px; gap: 4px; margin: 0; padding: 0; list-style: none }

@@ -79,7 +79,7 @@ fn middles_of_controls(tab: BrowserTab) -> List<Vector> {
 // On the last screen, the controls only just fit in one row.
 test "no press moves any control, at once or in what it sets going" {
   set_time_limit(240s)
-  (width, height) = each((412, 915), (340, 740), (768, 1024), (844, 390), (1025, 640))
+  (width, height) = each((412, 915), (340, 740), (768, 1024), (844, 390), (1038, 768))
   tab = open_phone(guided_win, width, height)
   tab.set_frame_rate(4)
   for control in every_press {
