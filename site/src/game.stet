@@ -96,7 +96,9 @@ fn begin_phase() {
 
 fn fresh_order(dish: Dish) -> Order { Order { dish, seed: Random.below(seed_count) } }
 
-fn has_link() -> Bool { router.query("lunch") is not none or router.query("seed") is not none }
+fn has_link() -> Bool {
+  router.query("lunch") is not none or router.query("seed") is not none
+}
 
 fn linked_order() -> Order? {
   Order.read(try router.query("lunch"), try router.query("seed"))
