@@ -1,6 +1,7 @@
 import test_tabs { BrowserTab, css, open_tab, wait }
-import ./helpers { aim_at_answer, cut_and_wait, open_lunch }
 import ./menu { Dish }
+import ./support/driving { aim_at_answer, cut_and_wait, drag_on_road, open_link, open_sample }
+import ./support/reading { canvas }
 
 with test_tabs
 
@@ -21,7 +22,7 @@ test "a link serves its lunch until the player moves on, and can be copied" {
 }
 
 test "picking a dish again doesn't bring back the lunch whose answer was shown" {
-  tab = open_lunch(:toast)
+  tab = open_sample(:toast)
   var links = Set<Text?>(), sweeps = Set<Text?>()
   for button in ["Another helping", "Lunch 1: Cheese on toast", "Another helping"] {
     for step in ["Show answer", "Skip ahead", "Copy a link to this lunch"] {
@@ -50,7 +51,7 @@ fn win_toast(tab: BrowserTab) {
 }
 
 test "stars outlast a reload, which serves the first dish that hasn't been won" {
-  tab = open_lunch(:toast)
+  tab = open_sample(:toast)
   cut_and_wait(tab)
   win_toast(tab)
   expect tab.name_of(css(".win-sign .stars")) == "2 stars"
@@ -72,7 +73,7 @@ test "once every dish has been won, a reload serves the first" {
 
 test "the cutter has five tries, and a win at the last keeps one star for that dish alone" {
   set_time_limit(120s)
-  tab = open_lunch(:pickled)
+  tab = open_sample(:pickled)
   for radius in 50..54 {
     tab.type("Radius", "{radius}")
     cut_and_wait(tab)
@@ -86,16 +87,16 @@ test "the cutter has five tries, and a win at the last keeps one star for that d
 }
 
 test "a linked lunch can be replayed for stars, even once its answer has been shown" {
-  tab = open_lunch(:toast)
+  tab = open_sample(:toast)
   tab.click("Show answer")
   tab.reload()
-  tab.click(helpers.canvas)
+  tab.click(canvas)
   win_toast(tab)
   expect tab.name_of(css("#stars-toast .stars")) == "3 stars"
 }
 
 test "a poorer win in another tab takes no stars away" {
-  (slow, quick) = (open_lunch(:toast), open_lunch(:toast))
+  (slow, quick) = (open_sample(:toast), open_sample(:toast))
   cut_and_wait(slow)
   win_toast(quick)
   win_toast(slow)
@@ -104,7 +105,7 @@ test "a poorer win in another tab takes no stars away" {
 }
 
 test "the game goes on if the saved record is damaged and storage is full" {
-  tab = open_lunch(:toast)
+  tab = open_sample(:toast)
   tab.store(:local, "record", `{"stars":{"toast":99}}`)
   tab.set_storage_full(true)
   expect tab.name_of(css("#stars-toast .stars")) == "0 stars"
@@ -113,7 +114,7 @@ test "the game goes on if the saved record is damaged and storage is full" {
 }
 
 test "the page fits a phone, and a lunch can be won there" {
-  tab = open_lunch(:pickled)
+  tab = open_sample(:pickled)
   tab.resize(340, 700, pixel_ratio: 3.0)
   aim_at_answer(tab, :pickled)
   cut_and_wait(tab)
@@ -132,10 +133,10 @@ fn expect_all_in_view(tab: BrowserTab) {
 
 test "a phone shows the road, the controls and the verdict together, all through a round" {
   set_time_limit(120s)
-  tab = helpers.open_link("/?lunch=pickled&seed=14")
+  tab = open_link("/?lunch=pickled&seed=14")
   tab.resize(390, 800)
   tab.click("Bread guide")
-  helpers.drag_on_road(tab, (400.0, 400.0), (870.0, 10.0))
+  drag_on_road(tab, (400.0, 400.0), (870.0, 10.0))
   expect_all_in_view(tab)
   for control in ["Bread guide", "Cut and weigh", "Bread guide", "Cut 1", "Show answer"] {
     tab.click(control)
@@ -144,7 +145,7 @@ test "a phone shows the road, the controls and the verdict together, all through
 }
 
 test "the main button is in view on a small laptop" {
-  tab = open_lunch(:pickled)
+  tab = open_sample(:pickled)
   tab.resize(1366, 650)
   button = tab.bounding_box("Cut and weigh")
   expect button.y + button.height <= 650.0
@@ -152,6 +153,6 @@ test "the main button is in view on a small laptop" {
 
 test "random use never breaks the page" {
   set_time_limit(180s)
-  tab = open_lunch(:toast)
+  tab = open_sample(:toast)
   tab.run_random_steps(40)
 }

@@ -1,15 +1,16 @@
 // These test the whole of the sweep: on the road, on the scales and on the graph.
-import test_tabs { BrowserTab, TestColor, css, wait }
-import ./helpers {
-  color_on_road, counted_for_mo, counted_shares, curve, lunch_of, open_lunch, shown_shares,
-}
+import test_tabs { TestColor, css, wait }
 import ./menu { Dish }
+import ./support/driving { aim_at_answer, drag_on_road, open_sample }
+import ./support/reading { color_on_road, curve, shown_shares }
+import ./support/recount { counted_for_mo, counted_shares }
+import ./support/served { sample_lunch }
 
 with test_tabs
 
 test "the sweep keeps the bread halved, and stops at the lunch's checked answer" {
   dish = each(Dish.sandwich, Dish.ploughmans)
-  (tab, lunch) = (open_lunch(dish), lunch_of(dish))
+  (tab, lunch) = (open_sample(dish), sample_lunch(dish))
   tab.click("Show answer")
   var seen = Set<List<Text>>()
   for _ in 0..3 {
@@ -39,14 +40,14 @@ test "the sweep keeps the bread halved, and stops at the lunch's checked answer"
 }
 
 test "the sweep follows a win by itself, and can be skipped and watched again" {
-  tab = open_lunch(:sandwich)
-  helpers.aim_at_answer(tab, :sandwich)
+  tab = open_sample(:sandwich)
+  aim_at_answer(tab, :sandwich)
   tab.click("Cut and weigh")
   own = shown_shares(tab).map(share => share.replace("Mo:", "was").replace("Bert:", "was"))
   wait(3s)
   tab.click("Skip ahead")
   expect tab.texts(css(".earlier")) == own
-  expect shown_shares(tab) == counted_shares(:sandwich, lunch_of(:sandwich).answer)
+  expect shown_shares(tab) == counted_shares(:sandwich, sample_lunch(:sandwich).answer)
 
   wait(600ms)
   tab.click("Watch again")
@@ -57,7 +58,7 @@ test "the sweep follows a win by itself, and can be skipped and watched again" {
 }
 
 test "the answer can't be copied for a win" {
-  tab = open_lunch(:sandwich)
+  tab = open_sample(:sandwich)
   expect tab.is_visible("Cut and weigh")
   tab.click("Show answer")
   wait(6s)
@@ -65,8 +66,8 @@ test "the answer can't be copied for a win" {
 }
 
 test "no key, drag or wait brings back a cut once the answer has been shown" {
-  tab = open_lunch(:toast)
-  helpers.aim_at_answer(tab, :toast)
+  tab = open_sample(:toast)
+  aim_at_answer(tab, :toast)
   for button in ["Show answer", "Skip ahead", "Watch again"] {
     tab.click(button)
     tab.press("c")
@@ -74,14 +75,14 @@ test "no key, drag or wait brings back a cut once the answer has been shown" {
   }
 
   wait(12s)
-  helpers.drag_on_road(tab, (20.0, 20.0), (21.0, 20.0))
+  drag_on_road(tab, (20.0, 20.0), (21.0, 20.0))
   tab.press_in("Watch again", "c")
   expect tab.count(css(".attempts .made")) == 0 and not tab.is_visible("Cut and weigh")
   expect tab.name_of(css("#stars-toast .stars")) == "0 stars"
 }
 
 test "picking another lunch stops the sweep" {
-  tab = open_lunch(:sandwich)
+  tab = open_sample(:sandwich)
   tab.click("Show answer")
   wait(4500ms)
   tab.click(css(".dish", showing: "5"))

@@ -1,5 +1,6 @@
 import test_tabs { BrowserTab, css }
-import ./helpers { open_link, shown_shares }
+import ./support/driving { open_link }
+import ./support/reading { shown_shares }
 
 with test_tabs
 

@@ -1,10 +1,12 @@
 import test_tabs { BrowserTab, becomes_true, css, open_tab, wait }
-import ./helpers { canvas, drag_on_road, every_press, guided_win, open_lunch, point_on_road }
+import ./support/driving { drag_on_road, open_link, open_sample, point_on_road }
+import ./support/reading { canvas }
+import ./support/served { every_press, guided_win, sample_link }
 
 with test_tabs
 
 test "Enter, pressed twice for a new lunch, doesn't cut it" {
-  tab = open_lunch(:toast)
+  tab = open_sample(:toast)
   tab.set_reduced_motion(true)
   tab.click("Show answer")
   tab.press_in("Another helping", "enter")
@@ -18,7 +20,7 @@ test "Enter, pressed twice for a new lunch, doesn't cut it" {
 }
 
 test "holding C down spends only one try" {
-  tab = open_lunch(:toast)
+  tab = open_sample(:toast)
   tab.key_down("c")
   wait(2s)
   drag_on_road(tab, (100.0, 100.0), (103.0, 100.0))
@@ -31,7 +33,7 @@ test "holding C down spends only one try" {
 }
 
 test "a double click for the answer doesn't skip the sweep" {
-  tab = open_lunch(:toast)
+  tab = open_sample(:toast)
   tab.double_click("Show answer")
   expect tab.texts(css("h4")) == ["Searching for a fair cut…"]
 }
@@ -49,7 +51,7 @@ fn press_twice(tab: BrowserTab, button: Str, how: Press) {
 test "a double press does what the button said, and no more, however it's made" {
   set_time_limit(120s)
   how = each(Press.all)
-  tab = open_lunch(:toast)
+  tab = open_sample(:toast)
   tab.set_reduced_motion(true)
   (main, answer) = (css(".controls .primary"), css(".controls button:not(.primary)"))
   for (button, label, caption) in [
@@ -67,7 +69,7 @@ test "a double press does what the button said, and no more, however it's made" 
 }
 
 test "a double tap switches the guide once" {
-  tab = helpers.open_link("/?lunch=toast&seed=9")
+  tab = open_link("/?lunch=toast&seed=9")
   for _ in 0..2 {
     tab.tap("Bread guide")
     wait(150ms)
@@ -130,7 +132,7 @@ test "a double press that starts too soon to count doesn't end by spending a try
 }
 
 test "two separate clicks, or two presses of G, switch the guide twice however quick they are" {
-  tab = open_lunch(:toast)
+  tab = open_sample(:toast)
   is_by_key = each(false, true)
   for is_on in [true, false] {
     if is_by_key { tab.press("g") } else { tab.click("Bread guide") }
@@ -140,7 +142,7 @@ test "two separate clicks, or two presses of G, switch the guide twice however q
 }
 
 test "a drag that starts as soon as the page asks for a move isn't lost" {
-  tab = open_lunch(:toast)
+  tab = open_sample(:toast)
   tab.press("c")
   expect tab.is_visible("Move the cut and try again. You have 2 left.")
   point_on_road(tab, 100.0, 100.0)
@@ -152,7 +154,7 @@ test "a drag that starts as soon as the page asks for a move isn't lost" {
 }
 
 test "an arrow that's pressed just after a miss doesn't scroll the road away" {
-  tab = open_lunch(:toast)
+  tab = open_sample(:toast)
   tab.resize(700, 600)
   top = tab.bounding_box(canvas).y
   for key in ["c", "down"] { tab.press(key) }
@@ -162,7 +164,7 @@ test "an arrow that's pressed just after a miss doesn't scroll the road away" {
 }
 
 test "the slider keeps the focus from one try to the next" {
-  tab = open_lunch(:toast)
+  tab = open_sample(:toast)
   tab.press_in("Angle", "c")
   wait(2s)
   tab.press("right")
@@ -188,7 +190,7 @@ table Occasion     | has_try_left: Bool {
 
 // The knife is left where it rests, and no animation has had time to end.
 fn open_at(occasion: Occasion) -> BrowserTab {
-  tab = open_tab("/?lunch=toast&seed=7")
+  tab = open_tab(sample_link(:toast))
   tab.set_frame_rate(10)
   match occasion {
     :roller_passing => {}

@@ -1,9 +1,7 @@
 // These test looking back at a try, on the page.
 import test_tabs { BrowserTab, css, wait }
-import ./helpers {
-  color_on_road, cut_at_settings, drag_on_road, open_link, point_on_road, shown_scores,
-  shown_shares,
-}
+import ./support/driving { cut_at_settings, drag_on_road, open_link, point_on_road }
+import ./support/reading { color_on_road, shown_scores, shown_shares }
 
 with test_tabs
 

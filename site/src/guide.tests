@@ -1,11 +1,11 @@
 import test_tabs { BrowserTab, css, open_tab, wait }
 import ./cut { Tool }
-import ./helpers {
-  counted_for_mo, cut_at_settings, drag_on_road, heaped, open_link, point_on_road, shown_scores,
-  shown_shares,
-}
 import ./kitchen
 import ./menu { Dish }
+import ./support/driving { cut_at_settings, drag_on_road, open_link, point_on_road }
+import ./support/heaps { heaped, upright }
+import ./support/reading { shown_scores, shown_shares }
+import ./support/recount { counted_for_mo }
 
 fn bread_of(dish: Dish, seed: Int) -> Portion { kitchen.serve(dish, seed).lunch.bread() }
 fn knife_turned_to(degrees: Int) -> Cut { aim.with_setting(Tool.knife.resting_cut(), degrees) }
@@ -49,12 +49,12 @@ test "the guided ring halves the bread all over the road, unless even the widest
 
 test "the smallest ring is shown where even that holds too much" {
   center = Point { x: 1000, y: 0 }
-  expect fitted(heaped(:bread, 450, 900, 1100), ring_at(center, 1500)) == ring_at(center, 500)
+  expect fitted(heaped(:bread, 450, 450, at: (900, 1100)), ring_at(center, 1500))
+    == ring_at(center, 500)
 }
 
 fn is_halved_if_mo_gets(share: Size) -> Bool {
-  crumbs = List.filled_by(900, i => Point { x: if i < share { 0 } else { 200 }, y: 0 })
-  halves(Portion { food: :bread, crumbs }, helpers.upright(100))
+  halves(heaped(:bread, share, 900 - share, at: (0, 200)), upright(100))
 }
 
 test is_halved_if_mo_gets {

@@ -1,6 +1,6 @@
-import ./helpers { counted_for_mo }
 import ./kitchen
 import ./menu { Dish }
+import ./support/recount { counted_for_mo }
 import ./vector { Vector, angle_of, line_through }
 
 fn expect_turned_in_place(line: Line, portions: [Portion]) {

@@ -1,13 +1,15 @@
 import test_tabs { css, wait }
 import ./cut { Line, Point, Ring }
-import ./helpers { counted_shares, open_link, open_lunch, point_on_road, shown_shares }
 import ./kitchen
 import ./menu { Dish }
+import ./support/driving { open_link, open_sample, point_on_road }
+import ./support/reading { shown_shares }
+import ./support/recount { counted_shares }
 
 with test_tabs
 
 test "the keys move the cutter, resize it and cut, and repeat while they're held" {
-  tab = open_lunch(:pickled)
+  tab = open_sample(:pickled)
   for key in ["left", "left", "right", "up", "down", "down", "down", "q"] { tab.press(key) }
 
   tab.key_down("e")
@@ -20,14 +22,14 @@ test "the keys move the cutter, resize it and cut, and repeat while they're held
 }
 
 test "a focused slider keeps its arrows, and the other keys still work" {
-  tab = open_lunch(:toast)
+  tab = open_sample(:toast)
   tab.press_in("Angle", "right")
   tab.press("e")
   expect tab.value("Angle") == "92"
 }
 
 test "a cut in the middle of a drag ends the drag" {
-  tab = open_lunch(:toast)
+  tab = open_sample(:toast)
   point_on_road(tab, 100.0, 100.0)
   tab.pointer_down()
   tab.press("c")
@@ -40,7 +42,7 @@ test "a cut in the middle of a drag ends the drag" {
 }
 
 test "no cut is made behind the help" {
-  tab = open_lunch(:toast)
+  tab = open_sample(:toast)
   tab.click("How to play")
   tab.press("c")
   tab.click("Back to lunch")
@@ -48,7 +50,7 @@ test "no cut is made behind the help" {
 }
 
 test "sliding the knife along its own length doesn't make it a new cut" {
-  tab = open_lunch(:sandwich)
+  tab = open_sample(:sandwich)
   tab.press("c")
   wait(2s)
   for key in ["up", "c"] { tab.press(key) }

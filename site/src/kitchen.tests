@@ -1,4 +1,4 @@
-import ./helpers { counted_for_mo }
+import ./support/recount { counted_for_mo }
 
 fn percent_off_half(portion: Portion, cut: Cut) -> F64 {
   (100.0 * F64(counted_for_mo(portion, cut)) / F64(portion.crumbs.size) - 50.0).abs()

@@ -1,22 +1,21 @@
 import test_tabs { css, wait }
-import ./helpers {
-  aim_at_answer, counted_shares, cut_and_wait, cut_at_settings, open_link, open_lunch, shown_scores,
-  shown_shares,
-}
 import ./menu { Dish }
+import ./support/driving { aim_at_answer, cut_and_wait, cut_at_settings, open_link, open_sample }
+import ./support/reading { color_on_road, shown_scores, shown_shares }
+import ./support/recount { counted_shares }
 
 with test_tabs
 
 test "the scales give nothing away until a cut, and then show its true shares" {
   dish = each(Dish.sandwich, Dish.ploughmans)
-  tab = open_lunch(dish)
+  tab = open_sample(dish)
   expect shown_shares(tab).all(share => share.ends_with("?"))
   cut_and_wait(tab)
   expect shown_shares(tab) == counted_shares(dish, dish.tool().resting_cut())
 }
 
 test "a miss is scored by its worst food, whose seesaw dips on the heavy side" {
-  tab = open_lunch(:sandwich)
+  tab = open_sample(:sandwich)
   cut_and_wait(tab)
   expect shown_shares(tab) == ["Mo: 493", "Bert: 407", "Mo: 393", "Bert: 207"]
   expect tab.texts(css(".food")) == ["Bread 900 crumbs", "Cheese 600 crumbs"]
@@ -30,7 +29,7 @@ test "a miss is scored by its worst food, whose seesaw dips on the heavy side" {
 }
 
 test "the same cut isn't charged twice" {
-  tab = open_lunch(:sandwich)
+  tab = open_sample(:sandwich)
   tab.double_click("Cut and weigh")
   wait(2s)
   tab.press("enter")
@@ -59,7 +58,7 @@ test "any earlier cut is refused by its number, but half a turn is a new cut" {
 test "every dish can be won with the page's own controls, and leads to the next" {
   set_time_limit(180s)
   dish = each(Dish.all)
-  tab = open_lunch(dish)
+  tab = open_sample(dish)
   aim_at_answer(tab, dish)
   tab.click("Cut and weigh")
   expect tab.count(css(".attempts .won")) == 1
@@ -72,7 +71,7 @@ test "every dish can be won with the page's own controls, and leads to the next"
 }
 
 test "after three misses, the same dish is offered again" {
-  tab = open_lunch(:sandwich)
+  tab = open_sample(:sandwich)
   for angle in ["80", "85", "90"] {
     tab.type("Angle", angle)
     cut_and_wait(tab)
@@ -84,7 +83,7 @@ test "after three misses, the same dish is offered again" {
 }
 
 test "a double click for a new lunch doesn't cut it, even with no roller in the way" {
-  tab = open_lunch(:toast)
+  tab = open_sample(:toast)
   tab.set_reduced_motion(true)
   tab.click("Show answer")
   tab.double_click("Another helping")
@@ -92,7 +91,7 @@ test "a double click for a new lunch doesn't cut it, even with no roller in the 
 }
 
 test "the scales, the verdict and the dashed line all follow the latest cut" {
-  tab = open_lunch(:sandwich)
+  tab = open_sample(:sandwich)
   for angle in ["0", "90"] {
     tab.type("Angle", angle)
     cut_and_wait(tab)
@@ -101,5 +100,5 @@ test "the scales, the verdict and the dashed line all follow the latest cut" {
   tab.type("Angle", "45")
   expect shown_shares(tab) == ["Mo: 493", "Bert: 407", "Mo: 393", "Bert: 207"]
   expect tab.is_visible("You scored 69, and 92 wins")
-  expect [604.0, 608.0, 612.0, 616.0].any(y => helpers.color_on_road(tab, 440.0, y).b > 180)
+  expect [604.0, 608.0, 612.0, 616.0].any(y => color_on_road(tab, 440.0, y).b > 180)
 }

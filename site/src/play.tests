@@ -1,6 +1,5 @@
 import ./cut { Tool }
-import ./helpers { corner_ring, heaped_pickled, heaped_toast, upright }
-import ./menu { Dish }
+import ./support/heaps { corner_ring, heaped_pickled, heaped_toast, upright }
 
 // Only the middle one is fair, for either tool. There are enough others to use up the cutter's
 // tries.
@@ -62,18 +61,9 @@ fn cut_with(tool: Tool, place: Place) -> Cut {
   if tool == :knife { upright(place.distance) } else { corner_ring(place.distance) }
 }
 
-fn lunch_for(tool: Tool) -> Lunch {
-  (dish, portions) = if tool == :knife {
-    (Dish.toast, heaped_toast)
-  } else {
-    (Dish.pickled, heaped_pickled)
-  }
-
-  Lunch.checked(dish, portions, cut_with(tool, :middle)) else panic("the fair cut was refused")
-}
-
 test "play follows a plain model of the rules" (tool: Tool, steps: List<Step>) {
-  var play = Play(lunch_for(tool)), model = Model { tries: if tool == :knife { 3 } else { 5 } }
+  lunch = if tool == :knife { heaped_toast.checked() } else { heaped_pickled.checked() }
+  var play = Play(lunch), model = Model { tries: if tool == :knife { 3 } else { 5 } }
   for step in steps {
     if step is :cut_at(place) | :cut_and_wait(place) {
       expect play.make_cut(cut_with(tool, place)) == model.cut_at(place)

@@ -1,6 +1,6 @@
 import ./cut { Line, Point }
-import ./helpers { heaped, upright }
 import ./kitchen
+import ./support/heaps { heaped, upright }
 
 // These were the only two in 120,000 lunches.
 test "a lunch is still served and won if the keys' nearest cut to its answer loses" {
@@ -15,7 +15,10 @@ test "a lunch is still served and won if the keys' nearest cut to its answer los
 }
 
 test "no way to win is found if the fair cuts fall between the keys' steps" {
-  portions = [heaped(:bread, 450, 4410, 4420), heaped(:cheese, 300, 4410, 4420)]
+  portions = [
+    heaped(:bread, 450, 450, at: (4410, 4420)),
+    heaped(:cheese, 300, 300, at: (4410, 4420)),
+  ]
   lunch = Lunch.checked(:toast, portions, upright(4415)) else panic("the fair cut was refused")
   expect way_to_win(lunch) is none
 }

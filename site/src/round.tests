@@ -1,50 +1,47 @@
-import ./helpers {
-  corner_ring, fair, fair_ring, fair_to_bread, fair_to_cheese, heaped_pickled, heaped_toast,
+import ./support/heaps {
+  corner_ring, halves_heaped_bread, halves_heaped_cheese, heaped_pickled, heaped_toast, upright,
 }
 
 fn played(cuts: [Cut]) -> Round {
-  var round =
-    Round(Lunch.checked(:toast, heaped_toast, fair) else panic("the fair cut was refused"))
+  var round = Round(heaped_toast.checked())
   for cut in cuts { _ = round.make_cut(cut) }
 
   round
 }
 
 test "a miss names the food that was least fairly divided" {
-  round = played([fair_to_bread])
+  round = played([halves_heaped_bread])
   expect least_fair(round.attempts[0].splits) == Split { food: :cheese, mo: 0, bert: 600 }
   expect round.cuts_left() == 2 and not round.is_over()
 }
 
 test "an earlier win earns more stars" {
-  expect played([fair]).stars() == 3
-  expect played([fair_to_bread, fair]).stars() == 2
-  expect played([fair_to_bread, fair_to_cheese, fair]).stars() == 1
+  expect played([heaped_toast.fair]).stars() == 3
+  expect played([halves_heaped_bread, heaped_toast.fair]).stars() == 2
+  expect played([halves_heaped_bread, halves_heaped_cheese, heaped_toast.fair]).stars() == 1
 }
 
 test "a fourth cut comes too late" {
-  round = played([fair_to_bread, fair_to_cheese, helpers.upright(500), fair])
+  round = played([halves_heaped_bread, halves_heaped_cheese, upright(500), heaped_toast.fair])
   expect round.is_over() and round.stars() == 0
 }
 
 test "a cut after a win, or from the wrong tool, is refused" {
-  expect played([fair, fair_to_bread]).attempts.size == 1
+  expect played([heaped_toast.fair, halves_heaped_bread]).attempts.size == 1
   expect played([Tool.cutter.resting_cut()]).attempts.is_empty()
 }
 
 test "a cut that's been weighed is refused, whether it was the last or an earlier one" {
-  expect played([fair_to_bread, fair_to_bread]).attempts.size == 1
-  expect played([fair_to_bread, fair_to_cheese, fair_to_bread]).attempts.size == 2
+  expect played([halves_heaped_bread, halves_heaped_bread]).attempts.size == 1
+  expect played([halves_heaped_bread, halves_heaped_cheese, halves_heaped_bread]).attempts.size == 2
 }
 
 fn stars_with_cutter(misses: Int, is_guided: Bool) -> Stars {
-  var round = Round(
-    Lunch.checked(:pickled, heaped_pickled, fair_ring) else panic("the fair ring was refused")
-  )
+  var round = Round(heaped_pickled.checked())
   for miss in 0..misses { _ = round.make_cut(corner_ring(1500 + miss)) }
 
   round.switch_guide(is_guided)
-  _ = round.make_cut(fair_ring)
+  _ = round.make_cut(heaped_pickled.fair)
   round.stars()
 }
 

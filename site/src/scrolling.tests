@@ -1,6 +1,8 @@
 // These test that the controls stay under a finger, on a page that's scrolled down.
 import test_tabs { BrowserTab, css, open_blank_tab, wait }
-import ./helpers { cut_and_wait, every_press, guided_win, shown_scores }
+import ./support/driving { cut_and_wait }
+import ./support/reading { shown_scores }
+import ./support/served { every_press, guided_win }
 import ./vector { Vector }
 
 with test_tabs

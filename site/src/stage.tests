@@ -1,7 +1,7 @@
 import test_tabs { BrowserTab, css, open_tab, wait }
-import ./helpers {
-  canvas, color_on_road, drag_on_road, is_tinted_for_mo, lunch_of, open_lunch, point_on_road,
-}
+import ./support/driving { drag_on_road, open_sample, point_on_road }
+import ./support/reading { canvas, color_on_road, is_tinted_for_mo }
+import ./support/served { sample_lunch }
 
 with test_tabs
 
@@ -75,7 +75,7 @@ fn food_painted_at(tab: BrowserTab, x: F64, y: F64) -> Str {
 }
 
 test "each food is painted in its own color, just where its crumbs are weighed" {
-  (tab, portions) = (open_lunch(:club), lunch_of(:club).portions)
+  (tab, portions) = (open_sample(:club), sample_lunch(:club).portions)
   for portion in portions {
     others = portions.filter(other => other.food != portion.food).flat_map(other => other.crumbs)
     alone =
@@ -99,15 +99,15 @@ fn crosses_crust(tab: BrowserTab, from: Int, to: Int) -> Bool {
 // Along this row, the cheese starts at about 380 mm, and the bread beneath it at about 460.
 test "a dark crust shows where the bread ends under the cheese" {
   set_time_limit(120s)
-  tab = open_lunch(:toast)
+  tab = open_sample(:toast)
   tab.type("Angle", "0")
   expect crosses_crust(tab, 450, 465)
   expect not crosses_crust(tab, 410, 425) and not crosses_crust(tab, 500, 515)
 }
 
 test "a new lunch replaces the old one's picture" {
-  tab = open_lunch(:club)
-  crumb = lunch_of(:club).portions[2].crumbs[0]
+  tab = open_sample(:club)
+  crumb = sample_lunch(:club).portions[2].crumbs[0]
   (x, y) = (F64(crumb.x) / 10.0, F64(crumb.y) / 10.0)
   expect food_painted_at(tab, x, y) == "pickle"
   tab.click("Lunch 1: Cheese on toast")
@@ -116,6 +116,6 @@ test "a new lunch replaces the old one's picture" {
 }
 
 test "each name tag is on its own worker's side" {
-  tab = open_lunch(:toast)
+  tab = open_sample(:toast)
   expect color_on_road(tab, 407.0, 32.0).b == 255 and color_on_road(tab, 473.0, 32.0).r == 255
 }

@@ -1,9 +1,8 @@
 import test_tabs { BrowserTab, css, wait }
 import ./aim
-import ./helpers {
-  color_on_road, curve, cut_at_settings, is_tinted_for_mo, open_link, shown_scores, shown_shares,
-}
 import ./menu { Dish }
+import ./support/driving { cut_at_settings, open_link }
+import ./support/reading { color_on_road, curve, is_tinted_for_mo, shown_scores, shown_shares }
 import ./vector { Vector, line_through }
 
 fn ends_at(dish: Dish, seed: Int, knife_degrees: F64) -> Int {

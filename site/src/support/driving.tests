@@ -1,0 +1,49 @@
+// Playing the page, as a person would.
+import test_tabs { BrowserTab, css, open_tab, wait }
+import ../aim
+import ../menu { Dish }
+import ./reading { canvas, pixels_per_millimeter }
+import ./served { sample_link, sample_lunch }
+
+// Opens the page at a known lunch, ready for the first cut.
+pub fn open_link(link: Str) -> BrowserTab {
+  tab = open_tab(link)
+  tab.set_frame_rate(10)
+  tab.click(canvas)
+  tab
+}
+
+pub fn open_sample(dish: Dish) -> BrowserTab { open_link(sample_link(dish)) }
+
+pub fn point_on_road(tab: BrowserTab, x: F64, y: F64) {
+  scale = pixels_per_millimeter(tab)
+  tab.point_at(canvas, x * scale, y * scale)
+}
+
+pub fn drag_on_road(tab: BrowserTab, from: (F64, F64), to: (F64, F64)) {
+  point_on_road(tab, from.0, from.1)
+  tab.pointer_down()
+  point_on_road(tab, to.0, to.1)
+  tab.pointer_up()
+}
+
+// Moves a resting tool to the lunch's answer, to the nearest degree or millimeter.
+pub fn aim_at_answer(tab: BrowserTab, dish: Dish) {
+  answer = sample_lunch(dish).answer
+  center = answer.center()
+  drag_on_road(tab, (440.0, 330.0), (F64(center.x) / 10.0, F64(center.y) / 10.0))
+  tab.type(css(".slider input"), "{aim.setting(answer)}")
+}
+
+pub fn cut_and_wait(tab: BrowserTab) {
+  tab.click("Cut and weigh")
+  wait(2900ms)
+}
+
+// Leaves the tool's center where it lies, and cuts at each angle or radius.
+pub fn cut_at_settings(tab: BrowserTab, settings: [Int]) {
+  for setting in settings {
+    tab.type(css(".slider input"), "{setting}")
+    tab.click("Cut and weigh")
+  }
+}
