@@ -1,20 +1,21 @@
 import test_tabs { BrowserTab, css, open_tab, wait }
 import ./menu { Dish }
 import ./support/driving { aim_at_answer, cut_and_wait, drag_on_road, open_link, open_sample }
-import ./support/reading { canvas }
+import ./support/reading { canvas, dish_title, stars_kept, stars_won, tries_used, tries_won }
+import ./support/served { pickled_14 }
 
 with test_tabs
 
 test "any lunch can be picked from the menu" {
   tab = open_tab("/")
-  expect tab.texts(css("h2")) == ["Cheese on toast"]
+  expect dish_title(tab) == "Cheese on toast"
   tab.click("Lunch 6: Ploughman's")
-  expect tab.texts(css("h2")) == ["Ploughman's"]
+  expect dish_title(tab) == "Ploughman's"
 }
 
 test "a link serves its lunch until the player moves on, and can be copied" {
   tab = open_tab("/?lunch=club&seed=41")
-  expect tab.texts(css("h2")) == ["Club sandwich"]
+  expect dish_title(tab) == "Club sandwich"
   tab.click("Copy a link to this lunch")
   expect (tab.copied() else "").ends_with("/?lunch=club&seed=41")
   tab.click("Lunch 2: Cheese sandwich")
@@ -42,7 +43,7 @@ test "a damaged link serves the first lunch" {
   tab = open_tab(
     each("/?lunch=soup&seed=1", "/?lunch=club", "/?lunch=club&seed=99999999999999999999")
   )
-  expect tab.texts(css("h2")) == ["Cheese on toast"]
+  expect dish_title(tab) == "Cheese on toast"
 }
 
 fn win_toast(tab: BrowserTab) {
@@ -54,12 +55,12 @@ test "stars outlast a reload, which serves the first dish that hasn't been won" 
   tab = open_sample(:toast)
   cut_and_wait(tab)
   win_toast(tab)
-  expect tab.name_of(css(".win-sign .stars")) == "2 stars"
+  expect stars_won(tab) == "2 stars"
 
   tab.visit("/")
-  expect tab.texts(css("h2")) == ["Cheese sandwich"]
-  expect tab.name_of(css("#stars-toast .stars")) == "2 stars"
-  expect tab.name_of(css("#stars-sandwich .stars")) == "0 stars"
+  expect dish_title(tab) == "Cheese sandwich"
+  expect stars_kept(tab, :toast) == "2 stars"
+  expect stars_kept(tab, :sandwich) == "0 stars"
 }
 
 test "once every dish has been won, a reload serves the first" {
@@ -68,7 +69,7 @@ test "once every dish has been won, a reload serves the first" {
   tab.store(:local, "record", `{"stars":{` + entries + "}}")
   tab.reload()
   expect tab.texts(css("nav .earned")).join("") == "★★★★★★★★"
-  expect tab.texts(css("h2")) == ["Cheese on toast"]
+  expect dish_title(tab) == "Cheese on toast"
 }
 
 test "the cutter has five tries, and a win at the last keeps one star for that dish alone" {
@@ -81,8 +82,8 @@ test "the cutter has five tries, and a win at the last keeps one star for that d
 
   aim_at_answer(tab, :pickled)
   tab.click("Cut and weigh")
-  expect tab.count(css(".attempts .made")) == 5
-  expect tab.name_of(css(".win-sign .stars")) == "1 star"
+  expect tries_used(tab) == 5
+  expect stars_won(tab) == "1 star"
   expect tab.texts(css("nav .earned")) == ["", "", "", "", "★", "", "", ""]
 }
 
@@ -92,7 +93,7 @@ test "a linked lunch can be replayed for stars, even once its answer has been sh
   tab.reload()
   tab.click(canvas)
   win_toast(tab)
-  expect tab.name_of(css("#stars-toast .stars")) == "3 stars"
+  expect stars_kept(tab, :toast) == "3 stars"
 }
 
 test "a poorer win in another tab takes no stars away" {
@@ -100,17 +101,17 @@ test "a poorer win in another tab takes no stars away" {
   cut_and_wait(slow)
   win_toast(quick)
   win_toast(slow)
-  expect slow.name_of(css(".win-sign .stars")) == "2 stars"
-  for tab in [slow, quick] { expect tab.name_of(css("#stars-toast .stars")) == "3 stars" }
+  expect stars_won(slow) == "2 stars"
+  for tab in [slow, quick] { expect stars_kept(tab, :toast) == "3 stars" }
 }
 
 test "the game goes on if the saved record is damaged and storage is full" {
   tab = open_sample(:toast)
   tab.store(:local, "record", `{"stars":{"toast":99}}`)
   tab.set_storage_full(true)
-  expect tab.name_of(css("#stars-toast .stars")) == "0 stars"
+  expect stars_kept(tab, :toast) == "0 stars"
   win_toast(tab)
-  expect tab.name_of(css(".win-sign .stars")) == "3 stars"
+  expect stars_won(tab) == "3 stars"
 }
 
 test "the page fits a phone, and a lunch can be won there" {
@@ -118,7 +119,7 @@ test "the page fits a phone, and a lunch can be won there" {
   tab.resize(340, 700, pixel_ratio: 3.0)
   aim_at_answer(tab, :pickled)
   cut_and_wait(tab)
-  expect tab.count(css(".attempts .won")) == 1
+  expect tries_won(tab) == 1
   expect not tab.overflows_horizontally(css("html"))
 }
 
@@ -133,7 +134,7 @@ fn expect_all_in_view(tab: BrowserTab) {
 
 test "a phone shows the road, the controls and the verdict together, all through a round" {
   set_time_limit(120s)
-  tab = open_link("/?lunch=pickled&seed=14")
+  tab = open_link(pickled_14)
   tab.resize(390, 800)
   tab.click("Bread guide")
   drag_on_road(tab, (400.0, 400.0), (870.0, 10.0))

@@ -2,7 +2,9 @@
 import test_tabs { TestColor, css, wait }
 import ./menu { Dish }
 import ./support/driving { aim_at_answer, drag_on_road, open_sample }
-import ./support/reading { color_on_road, curve, shown_shares }
+import ./support/reading {
+  color_on_road, curve, old_figures, scales_caption, shown_shares, stars_kept, tries_used,
+}
 import ./support/recount { counted_for_mo, counted_shares }
 import ./support/served { sample_lunch }
 
@@ -31,7 +33,7 @@ test "the sweep keeps the bread halved, and stops at the lunch's checked answer"
     200 * min(mo, total - mo) / total
   })
 
-  expect tab.texts(css("h4")) == ["The green cut scores {scores.sorted()[0]}"]
+  expect scales_caption(tab) == "The green cut scores {scores.sorted()[0]}"
 
   center = lunch.answer.center()
   edge = center.x + (if lunch.answer is :ring(ring) { Int(ring.radius) } else { 0 })
@@ -46,12 +48,12 @@ test "the sweep follows a win by itself, and can be skipped and watched again" {
   own = shown_shares(tab).map(share => share.replace("Mo:", "was").replace("Bert:", "was"))
   wait(3s)
   tab.click("Skip ahead")
-  expect tab.texts(css(".earlier")) == own
+  expect old_figures(tab) == own
   expect shown_shares(tab) == counted_shares(:sandwich, sample_lunch(:sandwich).answer)
 
   wait(600ms)
   tab.click("Watch again")
-  expect tab.texts(css("h4")) == ["Searching for a fair cut…"]
+  expect scales_caption(tab) == "Searching for a fair cut…"
   expect curve(tab, "bread") == ["0.0,50.0"]
   mo = shown_shares(tab)[2].strip_prefix("Mo: ")?.to_float() else panic("no count")
   expect mo > 324.0 and curve(tab, "cheese") == ["0.0,{(100.0 - mo / 6.0).to_fixed(1)}"]
@@ -77,8 +79,8 @@ test "no key, drag or wait brings back a cut once the answer has been shown" {
   wait(12s)
   drag_on_road(tab, (20.0, 20.0), (21.0, 20.0))
   tab.press_in("Watch again", "c")
-  expect tab.count(css(".attempts .made")) == 0 and not tab.is_visible("Cut and weigh")
-  expect tab.name_of(css("#stars-toast .stars")) == "0 stars"
+  expect tries_used(tab) == 0 and not tab.is_visible("Cut and weigh")
+  expect stars_kept(tab, :toast) == "0 stars"
 }
 
 test "picking another lunch stops the sweep" {

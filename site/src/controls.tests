@@ -1,7 +1,7 @@
-import test_tabs { BrowserTab, becomes_true, css, open_tab, wait }
-import ./support/driving { drag_on_road, open_link, open_sample, point_on_road }
-import ./support/reading { canvas }
-import ./support/served { every_press, guided_win, sample_link }
+import test_tabs { BrowserTab, css, open_tab, wait }
+import ./support/driving { cut_at, drag_on_road, open_link, open_sample, point_on_road, press_each }
+import ./support/reading { answer_button, canvas, main_button, scales_caption, slider, tries_used }
+import ./support/served { every_press, guided_win, sample_link, toast_9 }
 
 with test_tabs
 
@@ -12,11 +12,11 @@ test "Enter, pressed twice for a new lunch, doesn't cut it" {
   tab.press_in("Another helping", "enter")
   wait(200ms)
   tab.press("enter")
-  expect tab.count(css(".attempts .made")) == 0
+  expect tries_used(tab) == 0
 
   wait(500ms)
   tab.press("enter")
-  expect tab.count(css(".attempts .made")) == 1
+  expect tries_used(tab) == 1
 }
 
 test "holding C down spends only one try" {
@@ -25,25 +25,33 @@ test "holding C down spends only one try" {
   wait(2s)
   drag_on_road(tab, (100.0, 100.0), (103.0, 100.0))
   tab.key_repeat("c")
-  expect tab.count(css(".attempts .made")) == 1
+  expect tries_used(tab) == 1
 
   tab.key_up("c")
   tab.press("c")
-  expect tab.count(css(".attempts .made")) == 2
+  expect tries_used(tab) == 2
 }
 
 test "a double click for the answer doesn't skip the sweep" {
   tab = open_sample(:toast)
   tab.double_click("Show answer")
-  expect tab.texts(css("h4")) == ["Searching for a fair cut…"]
+  expect scales_caption(tab) == "Searching for a fair cut…"
 }
 
 type Press = click | tap | enter | space
 
+fn press_once(tab: BrowserTab, control: Str, how: Press) {
+  match how {
+    :click => tab.click(control)
+    :tap => tab.tap(control)
+    :enter | :space => tab.press_in(control, how.name)
+  }
+}
+
 fn press_twice(tab: BrowserTab, button: Str, how: Press) {
   if how == :click { return tab.double_click(button) }
   for _ in 0..2 {
-    if how == :tap { tab.tap(button) } else { tab.press_in(button, how.name) }
+    press_once(tab, button, how)
     wait(200ms)
   }
 }
@@ -53,23 +61,22 @@ test "a double press does what the button said, and no more, however it's made" 
   how = each(Press.all)
   tab = open_sample(:toast)
   tab.set_reduced_motion(true)
-  (main, answer) = (css(".controls .primary"), css(".controls button:not(.primary)"))
-  for (button, label, caption) in [
-    (answer, "Show answer", "Searching for a fair cut…"),
-    (answer, "Skip ahead", "The green cut scores 99"),
-    (answer, "Watch again", "Searching for a fair cut…"),
-    (main, "Another helping", "Nothing weighed yet"),
-    (main, "Cut and weigh", "Your last cut"),
+  for (button, label, outcome) in [
+    (answer_button, "Show answer", "Searching for a fair cut…"),
+    (answer_button, "Skip ahead", "The green cut scores 99"),
+    (answer_button, "Watch again", "Searching for a fair cut…"),
+    (main_button, "Another helping", "Nothing weighed yet"),
+    (main_button, "Cut and weigh", "Your last cut"),
   ] {
     expect tab.texts(button) == [label]
     press_twice(tab, button, how)
-    expect tab.texts(css("h4")) == [caption]
+    expect scales_caption(tab) == outcome
     wait(600ms)
   }
 }
 
 test "a double tap switches the guide once" {
-  tab = open_link("/?lunch=toast&seed=9")
+  tab = open_link(toast_9)
   for _ in 0..2 {
     tab.tap("Bread guide")
     wait(150ms)
@@ -81,20 +88,12 @@ test "a double tap switches the guide once" {
   expect not tab.is_checked("Bread guide")
 }
 
-fn press_once(tab: BrowserTab, control: Str, how: Press) {
-  match how {
-    :click => tab.click(control)
-    :tap => tab.tap(control)
-    :enter | :space => tab.press_in(control, how.name)
-  }
-}
-
-// A button's name changes with its job, so the second half finds it by its place.
+// The first half of a double press may change a button's name.
 fn place_of(control: Str) -> Text {
   match control {
     "Bread guide" | "Cut 1" => control
-    "Show answer" | "Skip ahead" | "Watch again" => css(".controls > button:not(.primary)")
-    else => css(".controls .primary")
+    "Show answer" | "Skip ahead" | "Watch again" => answer_button
+    else => main_button
   }
 }
 
@@ -121,14 +120,14 @@ test "every double tap or key press does just what one does" {
 }
 
 test "a double press that starts too soon to count doesn't end by spending a try" {
-  tab = open_tab("/?lunch=toast&seed=9")
+  tab = open_tab(toast_9)
   tab.set_frame_rate(10)
   wait(2200ms)
   expect tab.is_disabled("Cut and weigh")
   tab.press_in("Cut and weigh", "enter")
   wait(450ms)
   tab.press("enter")
-  expect tab.is_enabled("Cut and weigh") and tab.count(css(".attempts .made")) == 0
+  expect tab.is_enabled("Cut and weigh") and tries_used(tab) == 0
 }
 
 test "two separate clicks, or two presses of G, switch the guide twice however quick they are" {
@@ -157,8 +156,7 @@ test "an arrow that's pressed just after a miss doesn't scroll the road away" {
   tab = open_sample(:toast)
   tab.resize(700, 600)
   top = tab.bounding_box(canvas).y
-  for key in ["c", "down"] { tab.press(key) }
-
+  press_each(tab, ["c", "down"])
   wait(500ms)
   expect tab.bounding_box(canvas).y == top
 }
@@ -171,10 +169,10 @@ test "the slider keeps the focus from one try to the next" {
   expect tab.value("Angle") == "91"
 }
 
-type Control = handle | keys | slider
+type Mover = handle | keys | slider
 
-fn turn_from_90_to_91(tab: BrowserTab, control: Control) {
-  match control {
+fn turn_from_90_to_91(tab: BrowserTab, mover: Mover) {
+  match mover {
     :handle => drag_on_road(tab, (440.0, 530.0), (436.5, 530.0))
     :keys => tab.press("e")
     :slider => if tab.is_enabled("Angle") { tab.type("Angle", "91") }
@@ -194,30 +192,22 @@ fn open_at(occasion: Occasion) -> BrowserTab {
   tab.set_frame_rate(10)
   match occasion {
     :roller_passing => {}
-    :just_missed => cut_at_each(tab, [90])
-    :just_ran_out => cut_at_each(tab, [80, 85, 90])
+    :just_missed => cut_at(tab, [90])
+    :just_ran_out => cut_at(tab, [80, 85, 90])
     :asked_for_answer => tab.click("Show answer")
   }
 
   tab
 }
 
-fn cut_at_each(tab: BrowserTab, angles: [Int]) {
-  for angle in angles {
-    expect becomes_true(3s, () => tab.is_enabled("Angle"))
-    tab.type("Angle", "{angle}")
-    tab.click("Cut and weigh")
-  }
-}
-
 test "every control moves the cut at once if there's a try left, and none does otherwise" {
   set_time_limit(120s)
-  (occasion, control) = (each(Occasion.all), each(Control.all))
+  (occasion, mover) = (each(Occasion.all), each(Mover.all))
   tab = open_at(occasion)
-  turn_from_90_to_91(tab, control)
+  turn_from_90_to_91(tab, mover)
   expect tab.value("Angle") == (if occasion.has_try_left { "91" } else { "90" })
 
-  made = tab.count(css(".attempts .made"))
+  made = tries_used(tab)
   tab.press("c")
-  expect tab.count(css(".attempts .made")) == made + (if occasion.has_try_left { 1 } else { 0 })
+  expect tries_used(tab) == made + (if occasion.has_try_left { 1 } else { 0 })
 }

@@ -1,11 +1,13 @@
 // These test looking back at a try, on the page.
 import test_tabs { BrowserTab, css, wait }
-import ./support/driving { cut_at_settings, drag_on_road, open_link, point_on_road }
-import ./support/reading { color_on_road, shown_scores, shown_shares }
+import ./support/driving { cut_at, drag_on_road, open_link, point_on_road }
+import ./support/reading {
+  color_on_road, commentary_lines, old_figures, remarks, scales_caption, shown_scores, shown_shares,
+  stars_won,
+}
+import ./support/served { sandwich_1, toast_9 }
 
 with test_tabs
-
-fn verdict(tab: BrowserTab) -> List<Text> { tab.texts(css(".commentary > *"))[..2] }
 
 fn picked_boxes(tab: BrowserTab) -> List<Text> {
   tab.texts(css(`.attempts [aria-current="true"] small`))
@@ -19,23 +21,18 @@ fn has_mark_at(tab: BrowserTab, degrees: F64) -> Bool {
   })
 }
 
-fn sandwich_cut_at(angles: [Int]) -> BrowserTab {
-  tab = open_link("/?lunch=sandwich&seed=1")
-  cut_at_settings(tab, angles)
-  tab
-}
-
 test "a used box brings back its verdict, workers, scales and mark, and a new cut picks itself" {
   set_time_limit(120s)
-  tab = sandwich_cut_at([38, 60])
+  tab = open_link(sandwich_1)
+  cut_at(tab, [38, 60])
   expect tab.count(css(".attempts button")) == 2 and picked_boxes(tab) == ["Cut 2"]
   how = each("click", "enter", "space")
   if how == "click" { tab.click("Cut 1") } else { tab.press_in("Cut 1", how) }
   expect picked_boxes(tab) == ["Cut 1"] and tab.value("Angle") == "38"
-  expect verdict(tab)
+  expect commentary_lines(tab)[..2]
     == ["Cut 1 You scored 73, and 92 wins", "The cheese was least fair: Bert got 162 more crumbs."]
-  expect tab.texts(css("h4")) == ["Looking back at Cut 1"]
-  expect tab.texts(css("q")) == ["Oi, that's my cheese!", "Call that half the bread?"]
+  expect scales_caption(tab) == "Looking back at Cut 1"
+  expect remarks(tab) == ["Oi, that's my cheese!", "Call that half the bread?"]
   expect shown_shares(tab) == ["Mo: 568", "Bert: 332", "Mo: 219", "Bert: 381"]
 
   tab.type("Angle", "90")
@@ -46,7 +43,7 @@ test "a used box brings back its verdict, workers, scales and mark, and a new cu
 }
 
 test "looking back puts the knife exactly on a cut between degrees, and ends a drag" {
-  tab = open_link("/?lunch=sandwich&seed=1")
+  tab = open_link(sandwich_1)
   drag_on_road(tab, (440.0, 530.0), (475.0, 520.0))
   tab.press("c")
   point_on_road(tab, 100.0, 100.0)
@@ -63,19 +60,20 @@ test "looking back puts the knife exactly on a cut between degrees, and ends a d
 // This sweep ends at 335.5°, so only the last of these tries turns it.
 test "during the sweep, looking back changes only the verdict, mark, old figures and way round" {
   set_time_limit(120s)
-  tab = sandwich_cut_at([38, 60, 218])
+  tab = open_link(sandwich_1)
+  cut_at(tab, [38, 60, 218])
   wait(5s)
   turned = shown_shares(tab)
   tab.click("Cut 1")
   expect shown_shares(tab)[2] == turned[3].replace("Bert", "Mo")
 
-  (shares, remarks) = (shown_shares(tab), tab.texts(css("q")))
+  (shares, said) = (shown_shares(tab), remarks(tab))
   tab.click("Cut 2")
-  expect tab.texts(css("h4")) == ["Searching for a fair cut…"]
-  expect shown_shares(tab) == shares and tab.texts(css("q")) == remarks
-  expect verdict(tab)
+  expect scales_caption(tab) == "Searching for a fair cut…"
+  expect shown_shares(tab) == shares and remarks(tab) == said
+  expect commentary_lines(tab)[..2]
     == ["Cut 2 You scored 31, and 92 wins", "The cheese was least fair: Bert got 412 more crumbs."]
-  expect tab.texts(css(".earlier")) == ["was 537", "was 363", "was 94", "was 506"]
+  expect old_figures(tab) == ["was 537", "was 363", "was 94", "was 506"]
 
   tab.press("c")
   wait(3s)
@@ -86,7 +84,8 @@ test "during the sweep, looking back changes only the verdict, mark, old figures
 
 test "a try that's picked while the last is being weighed stays picked, and moves nothing" {
   set_time_limit(120s)
-  tab = sandwich_cut_at([38, 60, 218])
+  tab = open_link(sandwich_1)
+  cut_at(tab, [38, 60, 218])
   tab.click("Cut 2")
   expect shown_shares(tab) == ["Mo: 537", "Bert: 363", "Mo: 94", "Bert: 506"]
   expect has_mark_at(tab, 60.0) and tab.value("Angle") == "218"
@@ -95,10 +94,10 @@ test "a try that's picked while the last is being weighed stays picked, and move
 }
 
 test "a miss still reads as a miss once the round has been won" {
-  tab = open_link("/?lunch=toast&seed=9")
-  cut_at_settings(tab, [90, 33])
+  tab = open_link(toast_9)
+  cut_at(tab, [90, 33])
   expect tab.count(css(".commentary .won")) == 1
   tab.click("Cut 1")
   expect tab.count(css(".commentary .won")) == 0
-  expect tab.name_of(css(".win-sign .stars")) == "2 stars"
+  expect stars_won(tab) == "2 stars"
 }

@@ -1,11 +1,14 @@
-import test_tabs { BrowserTab, css, open_tab, wait }
+import test_tabs { css, open_tab, wait }
 import ./cut { Tool }
 import ./kitchen
 import ./menu { Dish }
-import ./support/driving { cut_at_settings, drag_on_road, open_link, point_on_road }
+import ./support/driving { cut_at, drag_on_road, open_link, point_on_road, press_each }
 import ./support/heaps { heaped, upright }
-import ./support/reading { shown_scores, shown_shares }
+import ./support/reading {
+  commentary_lines, shown_scores, shown_shares, stars_kept, stars_won, tries_used,
+}
 import ./support/recount { counted_for_mo }
+import ./support/served { pickled_14, sandwich_1, toast_9 }
 
 fn bread_of(dish: Dish, seed: Int) -> Portion { kitchen.serve(dish, seed).lunch.bread() }
 fn knife_turned_to(degrees: Int) -> Cut { aim.with_setting(Tool.knife.resting_cut(), degrees) }
@@ -64,39 +67,31 @@ test is_halved_if_mo_gets {
   455 => false
 }
 
-const toast = "/?lunch=toast&seed=9"
-const pickled = "/?lunch=pickled&seed=14"
-
-fn press_each(tab: BrowserTab, keys: [Str]) {
-  for key in keys { tab.press(key) }
-}
-
-fn stars_won(tab: BrowserTab) -> Text { tab.name_of(css(".win-sign .stars")) }
 fn number_in(text: Str) -> Int { text.to_int() else panic("not a number") }
 
 test "a first win earns two stars with the guide, even if it's been switched off" with test_tabs {
-  tab = open_link(toast)
+  tab = open_link(toast_9)
   expect not tab.is_checked("Bread guide") and tab.is_visible("Costs a star")
   tab.click("Bread guide")
   tab.type("Angle", "33")
   if each(false, true) { tab.click("Bread guide") }
   tab.click("Cut and weigh")
-  expect stars_won(tab) == "2 stars" and tab.name_of(css("#stars-toast .stars")) == "2 stars"
+  expect stars_won(tab) == "2 stars" and stars_kept(tab, :toast) == "2 stars"
   expect tab.is_visible("Paid for") and tab.is_disabled("Bread guide")
 }
 
 test "a guided win leaves three saved stars alone" with test_tabs {
-  tab = open_link(toast)
-  cut_at_settings(tab, [33])
+  tab = open_link(toast_9)
+  cut_at(tab, [33])
   expect shown_scores(tab)[0] == "99" and stars_won(tab) == "3 stars"
   tab.reload()
   tab.click("Bread guide")
-  cut_at_settings(tab, [33])
-  expect stars_won(tab) == "2 stars" and tab.name_of(css("#stars-toast .stars")) == "3 stars"
+  cut_at(tab, [33])
+  expect stars_won(tab) == "2 stars" and stars_kept(tab, :toast) == "3 stars"
 }
 
 test "the guided knife ignores the arrows, and the same angle is the same cut" with test_tabs {
-  tab = open_link(toast)
+  tab = open_link(toast_9)
   press_each(tab, ["g", "c"])
   expect 66 <= number_in(shown_scores(tab)[0]) <= 68
   expect tab.has_text(css(".commentary"), "The cheese was least fair: Mo got")
@@ -105,12 +100,12 @@ test "the guided knife ignores the arrows, and the same angle is the same cut" w
     expect tab.is_visible("Already weighed as Cut 1. You have 2 left.")
   }
 
-  cut_at_settings(tab, [33])
+  cut_at(tab, [33])
   expect stars_won(tab) == "1 star"
 }
 
 test "any drag turns the guided knife, to the slider's cut for that angle" with test_tabs {
-  tab = open_link(toast)
+  tab = open_link(toast_9)
   tab.press("g")
   pivot = Vector.of(fitted(bread_of(:toast, 9), knife_turned_to(90)).center())
   (from, to, angle) = each((-100.0, -100.0, "135"), (100.0, 100.0, "45"), (0.0, 100.0, "135"))
@@ -123,7 +118,7 @@ test "any drag turns the guided knife, to the slider's cut for that angle" with 
 
 test "the guided ring's radius follows its center, and nothing else" with test_tabs {
   set_time_limit(120s)
-  tab = open_link(pickled)
+  tab = open_link(pickled_14)
   tab.press_in("Radius", "g")
   for key in ["e", "q", "q"] {
     tab.press(key)
@@ -139,20 +134,20 @@ test "the guided ring's radius follows its center, and nothing else" with test_t
 }
 
 test "a drag on the guided ring's rim moves its center" with test_tabs {
-  tab = open_link(pickled)
+  tab = open_link(pickled_14)
   tab.press("g")
   drag_on_road(tab, (661.0, 330.0), (538.0, 333.0))
   expect tab.value("Radius") == "170"
 }
 
 test "where no ring halves the bread, a cut is refused until the guide is off" with test_tabs {
-  tab = open_link(pickled)
+  tab = open_link(pickled_14)
   tab.press("g")
   drag_on_road(tab, (400.0, 400.0), (870.0, 10.0))
   tab.press_in("Cut and weigh", "enter")
   tab.press("c")
   expect tab.has_text(css(".refusal"), "No ring here can halve the bread")
-  expect tab.value("Radius") == "360" and tab.count(css(".attempts .made")) == 0
+  expect tab.value("Radius") == "360" and tries_used(tab) == 0
 
   tab.click("Bread guide")
   expect tab.value("Radius") == "360" and tab.count(css(".refusal")) == 0
@@ -167,14 +162,14 @@ test "the guide's own shift is a move, which ends the roller and may win" with t
 }
 
 test "looking back switches the guide off, but doesn't return its star" with test_tabs {
-  tab = open_link(pickled)
-  cut_at_settings(tab, [254, 200])
+  tab = open_link(pickled_14)
+  cut_at(tab, [254, 200])
   tab.click("Bread guide")
   tab.click("Cut 1")
   expect not tab.is_checked("Bread guide") and tab.value("Radius") == "254"
   expect tab.texts(css(".for-mo")) == ["Mo: 553", "Mo: 385", "Mo: 107"]
   tab.press("c")
-  expect tab.texts(css(".commentary > *")) == [
+  expect commentary_lines(tab) == [
     "Cut 1 You scored 71, and 92 wins",
     "The pickle was least fair: Bert got 86 more crumbs.",
     "Already weighed as Cut 1. You have 3 left.",
@@ -182,15 +177,15 @@ test "looking back switches the guide off, but doesn't return its star" with tes
   expect shown_scores(tab) == ["71", "22", "–", "–", "–"]
 
   drag_on_road(tab, (440.0, 330.0), (317.0, 333.0))
-  cut_at_settings(tab, [170])
+  cut_at(tab, [170])
   expect stars_won(tab) == "1 star"
 }
 
 test "the guide is free at the last try, and can't be switched after it" with test_tabs {
-  tab = open_link("/?lunch=sandwich&seed=1")
-  cut_at_settings(tab, [38, 60])
+  tab = open_link(sandwich_1)
+  cut_at(tab, [38, 60])
   expect tab.is_visible("Free now")
-  cut_at_settings(tab, [218])
+  cut_at(tab, [218])
   for pause in [0s, 3s] {
     wait(pause)
     tab.click("Cut 2")
@@ -200,7 +195,7 @@ test "the guide is free at the last try, and can't be switched after it" with te
 }
 
 test "a held G switches once, and the next lunch starts with the guide unused" with test_tabs {
-  tab = open_link(toast)
+  tab = open_link(toast_9)
   tab.key_down("g")
   tab.key_repeat("g")
   tab.key_up("g")
@@ -211,7 +206,7 @@ test "a held G switches once, and the next lunch starts with the guide unused" w
 }
 
 test "switching the guide off in the middle of a drag leaves the tool where it is" with test_tabs {
-  tab = open_link(toast)
+  tab = open_link(toast_9)
   press_each(tab, ["g", "c"])
   point_on_road(tab, 100.0, 100.0)
   tab.pointer_down()

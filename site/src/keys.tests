@@ -1,17 +1,16 @@
-import test_tabs { css, wait }
+import test_tabs { wait }
 import ./cut { Line, Point, Ring }
 import ./kitchen
 import ./menu { Dish }
-import ./support/driving { open_link, open_sample, point_on_road }
-import ./support/reading { shown_shares }
+import ./support/driving { open_link, open_sample, point_on_road, press_each }
+import ./support/reading { shown_scores, shown_shares, stars_won, tries_used }
 import ./support/recount { counted_shares }
 
 with test_tabs
 
 test "the keys move the cutter, resize it and cut, and repeat while they're held" {
   tab = open_sample(:pickled)
-  for key in ["left", "left", "right", "up", "down", "down", "down", "q"] { tab.press(key) }
-
+  press_each(tab, ["left", "left", "right", "up", "down", "down", "down", "q"])
   tab.key_down("e")
   for _ in 0..3 { tab.key_repeat("e") }
 
@@ -46,19 +45,17 @@ test "no cut is made behind the help" {
   tab.click("How to play")
   tab.press("c")
   tab.click("Back to lunch")
-  expect tab.count(css(".attempts .made")) == 0
+  expect tries_used(tab) == 0
 }
 
 test "sliding the knife along its own length doesn't make it a new cut" {
   tab = open_sample(:sandwich)
   tab.press("c")
   wait(2s)
-  for key in ["up", "c"] { tab.press(key) }
-
-  expect tab.texts(css(".attempts b")) == ["69", "–", "–"] and tab.is_disabled("Cut and weigh")
-  for key in ["left", "c"] { tab.press(key) }
-
-  expect tab.count(css(".attempts .made")) == 2
+  press_each(tab, ["up", "c"])
+  expect shown_scores(tab) == ["69", "–", "–"] and tab.is_disabled("Cut and weigh")
+  press_each(tab, ["left", "c"])
+  expect tries_used(tab) == 2
 }
 
 table key_for(nudge: Nudge) -> Str {
@@ -77,5 +74,5 @@ test "the kitchen's presses win on the page" {
   for nudge in kitchen.serve(dish, seed).way_to_win { tab.press(key_for(nudge)) }
 
   tab.press("c")
-  expect tab.name_of(css(".win-sign .stars")) == "3 stars"
+  expect stars_won(tab) == "3 stars"
 }

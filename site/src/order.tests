@@ -1,4 +1,5 @@
 import test_tabs { BrowserTab, css, open_tab, role }
+import ./support/reading { dish_title }
 
 const apology = "That link doesn't name a lunch, so here's another."
 
@@ -10,7 +11,7 @@ fn link_in_play(tab: BrowserTab) -> Text {
 test "a damaged link says so, until another lunch is served" with test_tabs {
   set_time_limit(120s)
   tab = open_tab(each("/?lunch=club&seed=9.", "/?lunch=soup&seed=9", "/?lunch=club", "/?seed=9"))
-  expect tab.texts(css("h2")) == ["Cheese on toast"] and tab.is_visible(apology)
+  expect dish_title(tab) == "Cheese on toast" and tab.is_visible(apology)
   tab.click("Lunch 2: Cheese sandwich")
   expect not tab.is_visible(apology) and tab.address() == "/"
 }
@@ -62,7 +63,7 @@ test "any address with a lunch or a seed either serves that lunch or says that i
       if lunch is some(name) and seed is some(number) {
         expect link_in_play(tab) == "lunch={name}&seed={number}" and not tab.is_visible(apology)
       } else {
-        expect tab.texts(css("h2")) == ["Cheese sandwich"]
+        expect dish_title(tab) == "Cheese sandwich"
         expect tab.is_visible(apology) == (lunch_part + seed_part != "")
       }
     }

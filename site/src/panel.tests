@@ -1,8 +1,11 @@
 import test_tabs { css, wait }
 import ./menu { Dish }
-import ./support/driving { aim_at_answer, cut_and_wait, cut_at_settings, open_link, open_sample }
-import ./support/reading { color_on_road, shown_scores, shown_shares }
+import ./support/driving { aim_at_answer, cut_and_wait, cut_at, open_link, open_sample }
+import ./support/reading {
+  color_on_road, dish_title, remarks, shown_scores, shown_shares, tries_used, tries_won,
+}
 import ./support/recount { counted_shares }
+import ./support/served { sandwich_1 }
 
 with test_tabs
 
@@ -19,11 +22,11 @@ test "a miss is scored by its worst food, whose seesaw dips on the heavy side" {
   cut_and_wait(tab)
   expect shown_shares(tab) == ["Mo: 493", "Bert: 407", "Mo: 393", "Bert: 207"]
   expect tab.texts(css(".food")) == ["Bread 900 crumbs", "Cheese 600 crumbs"]
-  expect tab.texts(css("q")) == ["Looks fine to me.", "Bit light on cheese here."]
+  expect remarks(tab) == ["Looks fine to me.", "Bit light on cheese here."]
   expect tab.is_visible("Move the cut and try again. You have 2 left.")
   expect tab.is_visible("You scored 69, and 92 wins")
   expect tab.is_visible("The cheese was least fair: Mo got 186 more crumbs.")
-  expect tab.texts(css(".attempts b")) == ["69", "–", "–"]
+  expect shown_scores(tab) == ["69", "–", "–"]
   expect tab.attribute(css(".food-cheese .share"), "style") == "width: 65.5%;"
   expect tab.attribute(css(".food-cheese .beam"), "style") == "rotate: -3.875deg;"
 }
@@ -33,16 +36,16 @@ test "the same cut isn't charged twice" {
   tab.double_click("Cut and weigh")
   wait(2s)
   tab.press("enter")
-  expect tab.texts(css(".attempts b")) == ["69", "–", "–"]
+  expect shown_scores(tab) == ["69", "–", "–"]
   expect tab.is_visible("Already weighed as Cut 1. You have 2 left.")
   tab.type("Angle", "91")
   cut_and_wait(tab)
-  expect tab.count(css(".attempts .made")) == 2
+  expect tries_used(tab) == 2
 }
 
 test "any earlier cut is refused by its number, but half a turn is a new cut" {
-  tab = open_link("/?lunch=sandwich&seed=1")
-  cut_at_settings(tab, [38, 60])
+  tab = open_link(sandwich_1)
+  cut_at(tab, [38, 60])
   for (angle, number) in [(38, 1), (60, 2)] {
     tab.type("Angle", "{angle}")
     tab.press("c")
@@ -50,7 +53,7 @@ test "any earlier cut is refused by its number, but half a turn is a new cut" {
     expect shown_scores(tab) == ["73", "31", "–"] and tab.is_disabled("Cut and weigh")
   }
 
-  cut_at_settings(tab, [218])
+  cut_at(tab, [218])
   expect shown_scores(tab) == ["73", "31", "73"]
   expect shown_shares(tab) == ["Mo: 332", "Bert: 568", "Mo: 381", "Bert: 219"]
 }
@@ -61,13 +64,13 @@ test "every dish can be won with the page's own controls, and leads to the next"
   tab = open_sample(dish)
   aim_at_answer(tab, dish)
   tab.click("Cut and weigh")
-  expect tab.count(css(".attempts .won")) == 1
+  expect tries_won(tab) == 1
   expect tab.count(css(".tick")) == (if dish.number() > 4 { 3 } else { 2 })
 
   wait(3s)
   tab.click(if dish == :special { "Another helping" } else { "Next lunch" })
-  expect tab.texts(css("h2")) == [Dish.all[min(dish.number(), 7)].title]
-  expect tab.count(css(".attempts .made")) == 0
+  expect dish_title(tab) == Dish.all[min(dish.number(), 7)].title
+  expect tries_used(tab) == 0
 }
 
 test "after three misses, the same dish is offered again" {
@@ -78,8 +81,8 @@ test "after three misses, the same dish is offered again" {
   }
 
   tab.click("Another helping")
-  expect tab.texts(css("h2")) == ["Cheese sandwich"]
-  expect tab.texts(css(".attempts b")) == ["–", "–", "–"]
+  expect dish_title(tab) == "Cheese sandwich"
+  expect shown_scores(tab) == ["–", "–", "–"]
 }
 
 test "a double click for a new lunch doesn't cut it, even with no roller in the way" {
@@ -87,7 +90,7 @@ test "a double click for a new lunch doesn't cut it, even with no roller in the 
   tab.set_reduced_motion(true)
   tab.click("Show answer")
   tab.double_click("Another helping")
-  expect tab.texts(css(".attempts b")) == ["–", "–", "–"] and tab.is_enabled("Cut and weigh")
+  expect shown_scores(tab) == ["–", "–", "–"] and tab.is_enabled("Cut and weigh")
 }
 
 test "the scales, the verdict and the dashed line all follow the latest cut" {

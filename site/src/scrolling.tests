@@ -1,8 +1,8 @@
 // These test that the controls stay under a finger, on a page that's scrolled down.
 import test_tabs { BrowserTab, css, open_blank_tab, wait }
 import ./support/driving { cut_and_wait }
-import ./support/reading { shown_scores }
-import ./support/served { every_press, guided_win }
+import ./support/reading { main_button, shown_scores }
+import ./support/served { every_press, guided_win, pickled_14, toast_9 }
 import ./vector { Vector }
 
 with test_tabs
@@ -38,7 +38,7 @@ fn double_tap(tab: BrowserTab, button: Str, x: F64, y: F64, gap: Duration) {
 
 test "a double tap on Cut and weigh neither moves the knife nor switches the guide" {
   set_time_limit(120s)
-  tab = open_phone("/?lunch=toast&seed=9", 412, 915)
+  tab = open_phone(toast_9, 412, 915)
   scroll_to_foot(tab)
   (x, gap) = each((50.0, 200ms), (tab.bounding_box("Cut and weigh").width - 55.0, 550ms))
   double_tap(tab, "Cut and weigh", x, 12.0, gap)
@@ -48,7 +48,7 @@ test "a double tap on Cut and weigh neither moves the knife nor switches the gui
 
 test "a double tap on Cut and weigh doesn't resize the ring" {
   set_time_limit(120s)
-  tab = open_phone("/?lunch=pickled&seed=14", 412, 915)
+  tab = open_phone(pickled_14, 412, 915)
   scroll_to_foot(tab)
   double_tap(tab, "Cut and weigh", 50.0, 12.0, 200ms)
   expect shown_scores(tab) == ["2", "–", "–", "–", "–"] and tab.value("Radius") == "150"
@@ -56,7 +56,7 @@ test "a double tap on Cut and weigh doesn't resize the ring" {
 
 test "a double tap on Another helping leaves the new lunch untouched" {
   set_time_limit(120s)
-  tab = open_phone("/?lunch=toast&seed=9", 390, 800)
+  tab = open_phone(toast_9, 390, 800)
   cut_and_wait(tab)
   tab.click("Show answer")
   wait(6s)
@@ -98,20 +98,20 @@ test "no press moves any control, at once or in what it sets going" {
 }
 
 test "a tap on a control that's mostly off the screen doesn't scroll the page" {
-  control = each(".guide", ".controls .primary")
-  tab = open_phone("/?lunch=toast&seed=9", 390, 300)
-  tab.scroll_by(css("h1"), 0.0, tab.bounding_box(css(control)).y - 290.0)
+  control = each(css(".guide"), main_button)
+  tab = open_phone(toast_9, 390, 300)
+  tab.scroll_by(css("h1"), 0.0, tab.bounding_box(control).y - 290.0)
   wait(500ms)
-  (box, corner) = (tab.bounding_box(css(control)), tab.bounding_box(page))
+  (box, corner) = (tab.bounding_box(control), tab.bounding_box(page))
   tab.finger_down(page, box.x + 40.0 - corner.x, box.y + 5.0 - corner.y)
   tab.finger_up()
   wait(500ms)
   expect tab.is_checked("Bread guide") or shown_scores(tab)[0] == "1"
-  expect tab.bounding_box(css(control)) == box
+  expect tab.bounding_box(control) == box
 }
 
 test "the room that's kept at the page's foot goes once it has been scrolled out of view" {
-  tab = open_phone("/?lunch=toast&seed=9", 412, 915)
+  tab = open_phone(toast_9, 412, 915)
   scroll_to_foot(tab)
   tab.tap("Cut and weigh")
   kept = tab.bounding_box(page)

@@ -1,8 +1,12 @@
-import test_tabs { BrowserTab, css, wait }
+import test_tabs { BrowserTab, wait }
 import ./aim
 import ./menu { Dish }
-import ./support/driving { cut_at_settings, open_link }
-import ./support/reading { color_on_road, curve, is_tinted_for_mo, shown_scores, shown_shares }
+import ./support/driving { cut_at, open_link }
+import ./support/reading {
+  color_on_road, curve, is_tinted_for_mo, old_figures, remarks, scales_caption, shown_scores,
+  shown_shares, stars_kept,
+}
+import ./support/served { pickled_14, toast_9 }
 import ./vector { Vector, line_through }
 
 fn ends_at(dish: Dish, seed: Int, knife_degrees: F64) -> Int {
@@ -43,19 +47,17 @@ fn cheese_percents(tab: BrowserTab) -> List<F64> {
   curve(tab, "cheese").map(point => 100.0 - (point.cut(',').1?.to_float() else panic("no height")))
 }
 
-fn old_figures(tab: BrowserTab) -> List<Text> { tab.texts(css(".earlier")) }
-
 test "after a win, the green line ends on it with Mo on the same side" with test_tabs {
   set_time_limit(120s)
   (start, end, is_mo_below) = each((340, 33, true), (160, 213, false))
-  (tab, serving) = (open_link("/?lunch=toast&seed=9"), kitchen.serve(:toast, 9))
-  cut_at_settings(tab, [end])
+  (tab, serving) = (open_link(toast_9), kitchen.serve(:toast, 9))
+  cut_at(tab, [end])
   wait(2700ms)
   expect is_green_along(tab, serving.sweep[0], F64(start)) and has_mo_below(tab) == is_mo_below
 
   wait(5s)
   expect is_green_along(tab, serving.lunch.answer, F64(end)) and has_mo_below(tab) == is_mo_below
-  expect tab.texts(css("h4")) == ["The green cut scores 100"]
+  expect scales_caption(tab) == "The green cut scores 100"
   percents = cheese_percents(tab)
   expect percents.size == serving.sweep.size and percents.last() == 50.0
   if is_mo_below {
@@ -65,14 +67,10 @@ test "after a win, the green line ends on it with Mo on the same side" with test
   }
 
   expect shown_scores(tab) == ["99", "–", "–"]
-  expect tab.name_of(css("#stars-toast .stars")) == "3 stars"
+  expect stars_kept(tab, :toast) == "3 stars"
 }
 
-fn sandwich_cut_at(angles: [Int]) -> BrowserTab {
-  tab = open_link("/?lunch=sandwich&seed=31")
-  cut_at_settings(tab, angles)
-  tab
-}
+const sandwich_31 = "/?lunch=sandwich&seed=31"
 
 // Mo is on the left at 123°, and on the right at 303°.
 fn expect_sandwich_ended(tab: BrowserTab, degrees: F64, cheese_for_mo: Int) {
@@ -86,7 +84,8 @@ fn expect_sandwich_ended(tab: BrowserTab, degrees: F64, cheese_for_mo: Int) {
 
 test "only the picked try counts, and a replay or a skip ends the same way" with test_tabs {
   set_time_limit(120s)
-  tab = sandwich_cut_at([50])
+  tab = open_link(sandwich_31)
+  cut_at(tab, [50])
   tab.type("Angle", "300")
   tab.click("Show answer")
   wait(5500ms)
@@ -102,7 +101,8 @@ test "only the picked try counts, and a replay or a skip ends the same way" with
 
 test "picking another try turns a finished sweep, and starts no new one" with test_tabs {
   set_time_limit(120s)
-  tab = sandwich_cut_at([32, 34])
+  tab = open_link(sandwich_31)
+  cut_at(tab, [32, 34])
   tab.click("Show answer")
   wait(5500ms)
   expect_sandwich_ended(tab, 123.0, 301)
@@ -116,16 +116,17 @@ test "picking another try turns a finished sweep, and starts no new one" with te
 
 test "picking another try turns a running sweep at once, and it ends on time" with test_tabs {
   set_time_limit(120s)
-  tab = sandwich_cut_at([32, 34])
+  tab = open_link(sandwich_31)
+  cut_at(tab, [32, 34])
   tab.click("Show answer")
   wait(1880ms)
   was_mo_below = is_tinted_for_mo(tab, 100.0, 652.0)
   (shares, steps) = (shown_shares(tab), cheese_percents(tab).size)
-  expect tab.texts(css("q"))[0] == "Oi, that's my cheese!"
+  expect remarks(tab)[0] == "Oi, that's my cheese!"
 
   tab.click("Cut 1")
   expect shown_shares(tab)[2] == shares[3].replace("Bert", "Mo")
-  expect tab.texts(css("q")) == ["Looks fine to me.", "Bit light on cheese here."]
+  expect remarks(tab) == ["Looks fine to me.", "Bit light on cheese here."]
   expect cheese_percents(tab).size == steps and cheese_percents(tab)[0] == 100.0
   expect is_tinted_for_mo(tab, 100.0, 652.0) != was_mo_below
 
@@ -136,7 +137,7 @@ test "picking another try turns a running sweep at once, and it ends on time" wi
 }
 
 test "with no cut weighed, the sweep isn't turned" with test_tabs {
-  tab = sandwich_cut_at([])
+  tab = open_link(sandwich_31)
   tab.type("Angle", "120")
   tab.click("Show answer")
   wait(5500ms)
@@ -145,8 +146,8 @@ test "with no cut weighed, the sweep isn't turned" with test_tabs {
 }
 
 test "Mo stays inside the green ring" with test_tabs {
-  tab = open_link("/?lunch=pickled&seed=14")
-  cut_at_settings(tab, [254])
+  tab = open_link(pickled_14)
+  cut_at(tab, [254])
   tab.click("Show answer")
   wait(5500ms)
   expect shown_shares(tab)
@@ -157,7 +158,7 @@ test "Mo stays inside the green ring" with test_tabs {
 // This one passes over a crumb of bread at 270°, and two at 0°.
 test "a turned sweep keeps the bread's curve flat where it runs over crumbs" with test_tabs {
   tab = open_link("/?lunch=toast&seed=1")
-  cut_at_settings(tab, [180])
+  cut_at(tab, [180])
   tab.click("Show answer")
   wait(600ms)
   tab.click("Skip ahead")

@@ -1,8 +1,8 @@
 // Playing the page, as a person would.
-import test_tabs { BrowserTab, css, open_tab, wait }
+import test_tabs { BrowserTab, open_tab, wait }
 import ../aim
 import ../menu { Dish }
-import ./reading { canvas, pixels_per_millimeter }
+import ./reading { canvas, pixels_per_millimeter, slider }
 import ./served { sample_link, sample_lunch }
 
 // Opens the page at a known lunch, ready for the first cut.
@@ -32,7 +32,7 @@ pub fn aim_at_answer(tab: BrowserTab, dish: Dish) {
   answer = sample_lunch(dish).answer
   center = answer.center()
   drag_on_road(tab, (440.0, 330.0), (F64(center.x) / 10.0, F64(center.y) / 10.0))
-  tab.type(css(".slider input"), "{aim.setting(answer)}")
+  tab.type(slider, "{aim.setting(answer)}")
 }
 
 pub fn cut_and_wait(tab: BrowserTab) {
@@ -41,9 +41,13 @@ pub fn cut_and_wait(tab: BrowserTab) {
 }
 
 // Leaves the tool's center where it lies, and cuts at each angle or radius.
-pub fn cut_at_settings(tab: BrowserTab, settings: [Int]) {
+pub fn cut_at(tab: BrowserTab, settings: [Int]) {
   for setting in settings {
-    tab.type(css(".slider input"), "{setting}")
+    tab.type(slider, "{setting}")
     tab.click("Cut and weigh")
   }
+}
+
+pub fn press_each(tab: BrowserTab, keys: [Str]) {
+  for key in keys { tab.press(key) }
 }

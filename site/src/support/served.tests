@@ -9,6 +9,10 @@ const sample_seed = 7
 pub fn sample_lunch(dish: Dish) -> Lunch { kitchen.serve(dish, sample_seed).lunch }
 pub fn sample_link(dish: Dish) -> Text { "/?lunch={dish.name}&seed={sample_seed}" }
 
+pub const toast_9 = "/?lunch=toast&seed=9"
+pub const sandwich_1 = "/?lunch=sandwich&seed=1"
+pub const pickled_14 = "/?lunch=pickled&seed=14"
+
 // At this lunch, the resting knife loses, and wins once the guide is on.
 pub const guided_win = "/?lunch=platter&seed=26"
 
