@@ -106,14 +106,12 @@ class Browser:
 class Tab:
     """The page at a link, with nothing saved. `media` is as in {"forced-colors": "active"}."""
 
-    def __init__(self, browser, link, size=(1280, 800), is_touch=False, media={}):
+    def __init__(self, browser, link, size=(1280, 800), media={}):
         self.browser = browser
-        self.is_touch = is_touch
         self.context = browser.call("Target.createBrowserContext")
         target = browser.call("Target.createTarget", url="about:blank", **self.context)
         self.session = browser.call("Target.attachToTarget", flatten=True, **target)["sessionId"]
         self.call("Runtime.enable")
-        self.call("Emulation.setTouchEmulationEnabled", enabled=is_touch)
         features = [{"name": name, "value": value} for name, value in media.items()]
         self.call("Emulation.setEmulatedMedia", features=features)
         self.resize(*size)
@@ -131,7 +129,7 @@ class Tab:
 
     def resize(self, width, height):
         metrics = {"width": width, "height": height, "deviceScaleFactor": 1}
-        self.call("Emulation.setDeviceMetricsOverride", mobile=self.is_touch, **metrics)
+        self.call("Emulation.setDeviceMetricsOverride", mobile=False, **metrics)
 
     def evaluate(self, script):
         reply = self.call(
@@ -206,6 +204,3 @@ class Tab:
 
     def scores(self):
         return self.texts(".attempts b")
-
-    def setting(self):
-        return self.texts(".slider span")[0]
