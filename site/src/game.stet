@@ -10,8 +10,8 @@ import ./order { Order, seed_count }
 import ./play { Play }
 import ./record { Record }
 import ./scales { weigh }
-import ./sweep { as_shown }
 import ./vector { Vector }
+import ./way_round { as_shown }
 
 // The pointer that pressed last has the tool.
 type Hold { pointer: Int, grip: Grip }

@@ -4,9 +4,7 @@ import ./kitchen
 import ./menu { Dish }
 import ./support/driving { cut_at, drag_on_road, open_link, point_on_road, press_each }
 import ./support/heaps { heaped, upright }
-import ./support/reading {
-  commentary_lines, shown_scores, shown_shares, stars_kept, stars_won, tries_used,
-}
+import ./support/reading { shown_scores, shown_shares, stars_kept, stars_won, tries_used }
 import ./support/recount { counted_for_mo }
 import ./support/served { pickled_14, sandwich_1, toast_9 }
 
@@ -159,26 +157,6 @@ test "the guide's own shift is a move, which ends the roller and may win" with t
   tab = open_tab("/?lunch=sandwich&seed=3")
   press_each(tab, ["g", "c"])
   expect stars_won(tab) == "2 stars"
-}
-
-test "looking back switches the guide off, but doesn't return its star" with test_tabs {
-  tab = open_link(pickled_14)
-  cut_at(tab, [254, 200])
-  tab.click("Bread guide")
-  tab.click("Cut 1")
-  expect not tab.is_checked("Bread guide") and tab.value("Radius") == "254"
-  expect tab.texts(css(".for-mo")) == ["Mo: 553", "Mo: 385", "Mo: 107"]
-  tab.press("c")
-  expect commentary_lines(tab) == [
-    "Cut 1 You scored 71, and 92 wins",
-    "The pickle was least fair: Bert got 86 more crumbs.",
-    "Already weighed as Cut 1. You have 3 left.",
-  ]
-  expect shown_scores(tab) == ["71", "22", "–", "–", "–"]
-
-  drag_on_road(tab, (440.0, 330.0), (317.0, 333.0))
-  cut_at(tab, [170])
-  expect stars_won(tab) == "1 star"
 }
 
 test "the guide is free at the last try, and can't be switched after it" with test_tabs {

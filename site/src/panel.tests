@@ -1,9 +1,7 @@
 import test_tabs { css, wait }
 import ./menu { Dish }
 import ./support/driving { aim_at_answer, cut_and_wait, cut_at, open_link, open_sample }
-import ./support/reading {
-  color_on_road, dish_title, remarks, shown_scores, shown_shares, tries_used, tries_won,
-}
+import ./support/reading { dish_title, remarks, shown_scores, shown_shares, tries_used, tries_won }
 import ./support/recount { counted_shares }
 import ./support/served { sandwich_1 }
 
@@ -91,17 +89,4 @@ test "a double click for a new lunch doesn't cut it, even with no roller in the 
   tab.click("Show answer")
   tab.double_click("Another helping")
   expect shown_scores(tab) == ["–", "–", "–"] and tab.is_enabled("Cut and weigh")
-}
-
-test "the scales, the verdict and the dashed line all follow the latest cut" {
-  tab = open_sample(:sandwich)
-  for angle in ["0", "90"] {
-    tab.type("Angle", angle)
-    cut_and_wait(tab)
-  }
-
-  tab.type("Angle", "45")
-  expect shown_shares(tab) == ["Mo: 493", "Bert: 407", "Mo: 393", "Bert: 207"]
-  expect tab.is_visible("You scored 69, and 92 wins")
-  expect [604.0, 608.0, 612.0, 616.0].any(y => color_on_road(tab, 440.0, y).b > 180)
 }

@@ -1,11 +1,14 @@
-// These test looking back at a try, on the page.
+// Picking a try: what the page then shows, and where the tool goes.
 import test_tabs { BrowserTab, css, wait }
-import ./support/driving { cut_at, drag_on_road, open_link, point_on_road }
+import ./support/driving {
+  cut_and_wait, cut_at, drag_on_road, open_link, open_sample, point_on_road,
+}
 import ./support/reading {
   color_on_road, commentary_lines, old_figures, remarks, scales_caption, shown_scores, shown_shares,
   stars_won,
 }
-import ./support/served { sandwich_1, toast_9 }
+import ./support/served { pickled_14, sandwich_1, toast_9 }
+import ./vector { Vector }
 
 with test_tabs
 
@@ -100,4 +103,37 @@ test "a miss still reads as a miss once the round has been won" {
   tab.click("Cut 1")
   expect tab.count(css(".commentary .won")) == 0
   expect stars_won(tab) == "2 stars"
+}
+
+test "the scales, the verdict and the dashed line all follow the latest cut" {
+  tab = open_sample(:sandwich)
+  for angle in ["0", "90"] {
+    tab.type("Angle", angle)
+    cut_and_wait(tab)
+  }
+
+  tab.type("Angle", "45")
+  expect shown_shares(tab) == ["Mo: 493", "Bert: 407", "Mo: 393", "Bert: 207"]
+  expect tab.is_visible("You scored 69, and 92 wins")
+  expect [604.0, 608.0, 612.0, 616.0].any(y => color_on_road(tab, 440.0, y).b > 180)
+}
+
+test "looking back switches the guide off, but doesn't return its star" {
+  tab = open_link(pickled_14)
+  cut_at(tab, [254, 200])
+  tab.click("Bread guide")
+  tab.click("Cut 1")
+  expect not tab.is_checked("Bread guide") and tab.value("Radius") == "254"
+  expect tab.texts(css(".for-mo")) == ["Mo: 553", "Mo: 385", "Mo: 107"]
+  tab.press("c")
+  expect commentary_lines(tab) == [
+    "Cut 1 You scored 71, and 92 wins",
+    "The pickle was least fair: Bert got 86 more crumbs.",
+    "Already weighed as Cut 1. You have 3 left.",
+  ]
+  expect shown_scores(tab) == ["71", "22", "–", "–", "–"]
+
+  drag_on_road(tab, (440.0, 330.0), (317.0, 333.0))
+  cut_at(tab, [170])
+  expect stars_won(tab) == "1 star"
 }

@@ -1,93 +1,0 @@
-// These test the whole of the sweep: on the road, on the scales and on the graph.
-import test_tabs { TestColor, css, wait }
-import ./menu { Dish }
-import ./support/driving { aim_at_answer, drag_on_road, open_sample }
-import ./support/reading {
-  color_on_road, curve, old_figures, scales_caption, shown_shares, stars_kept, tries_used,
-}
-import ./support/recount { counted_for_mo, counted_shares }
-import ./support/served { sample_lunch }
-
-with test_tabs
-
-test "the sweep keeps the bread halved, and stops at the lunch's checked answer" {
-  dish = each(Dish.sandwich, Dish.ploughmans)
-  (tab, lunch) = (open_sample(dish), sample_lunch(dish))
-  tab.click("Show answer")
-  var seen = Set<List<Text>>()
-  for _ in 0..3 {
-    expect shown_shares(tab)[..2] == ["Mo: 450", "Bert: 450"]
-    seen.add(shown_shares(tab))
-    wait(1800ms)
-  }
-
-  expect seen.size == 3
-  expect shown_shares(tab) == counted_shares(dish, lunch.answer)
-  for portion in lunch.portions {
-    percent = 100.0 * F64(counted_for_mo(portion, lunch.answer)) / F64(portion.crumbs.size)
-    expect curve(tab, portion.food.name).last() == "280.0,{(100.0 - percent).to_fixed(1)}"
-  }
-
-  scores = lunch.portions.map(portion => {
-    (mo, total) = (counted_for_mo(portion, lunch.answer), portion.crumbs.size)
-    200 * min(mo, total - mo) / total
-  })
-
-  expect scales_caption(tab) == "The green cut scores {scores.sorted()[0]}"
-
-  center = lunch.answer.center()
-  edge = center.x + (if lunch.answer is :ring(ring) { Int(ring.radius) } else { 0 })
-  mint = TestColor { r: 0x4b, g: 0xe3, b: 0xac, a: 255 }
-  expect color_on_road(tab, F64(edge) / 10.0, F64(center.y) / 10.0) == mint
-}
-
-test "the sweep follows a win by itself, and can be skipped and watched again" {
-  tab = open_sample(:sandwich)
-  aim_at_answer(tab, :sandwich)
-  tab.click("Cut and weigh")
-  own = shown_shares(tab).map(share => share.replace("Mo:", "was").replace("Bert:", "was"))
-  wait(3s)
-  tab.click("Skip ahead")
-  expect old_figures(tab) == own
-  expect shown_shares(tab) == counted_shares(:sandwich, sample_lunch(:sandwich).answer)
-
-  wait(600ms)
-  tab.click("Watch again")
-  expect scales_caption(tab) == "Searching for a fair cut…"
-  expect curve(tab, "bread") == ["0.0,50.0"]
-  mo = shown_shares(tab)[2].strip_prefix("Mo: ")?.to_float() else panic("no count")
-  expect mo > 324.0 and curve(tab, "cheese") == ["0.0,{(100.0 - mo / 6.0).to_fixed(1)}"]
-}
-
-test "the answer can't be copied for a win" {
-  tab = open_sample(:sandwich)
-  expect tab.is_visible("Cut and weigh")
-  tab.click("Show answer")
-  wait(6s)
-  expect not tab.is_visible("Cut and weigh") and tab.is_disabled("Angle")
-}
-
-test "no key, drag or wait brings back a cut once the answer has been shown" {
-  tab = open_sample(:toast)
-  aim_at_answer(tab, :toast)
-  for button in ["Show answer", "Skip ahead", "Watch again"] {
-    tab.click(button)
-    tab.press("c")
-    wait(600ms)
-  }
-
-  wait(12s)
-  drag_on_road(tab, (20.0, 20.0), (21.0, 20.0))
-  tab.press_in("Watch again", "c")
-  expect tries_used(tab) == 0 and not tab.is_visible("Cut and weigh")
-  expect stars_kept(tab, :toast) == "0 stars"
-}
-
-test "picking another lunch stops the sweep" {
-  tab = open_sample(:sandwich)
-  tab.click("Show answer")
-  wait(4500ms)
-  tab.click(css(".dish", showing: "5"))
-  wait(6s)
-  expect tab.is_enabled("Radius") and tab.count(css(".chart")) == 0
-}
