@@ -13,15 +13,6 @@ test "any lunch can be picked from the menu" {
   expect dish_title(tab) == "Ploughman's"
 }
 
-test "a link serves its lunch until the player moves on, and can be copied" {
-  tab = open_tab("/?lunch=club&seed=41")
-  expect dish_title(tab) == "Club sandwich"
-  tab.click("Copy a link to this lunch")
-  expect (tab.copied() else "").ends_with("/?lunch=club&seed=41")
-  tab.click("Lunch 2: Cheese sandwich")
-  expect tab.address() == "/"
-}
-
 test "picking a dish again doesn't bring back the lunch whose answer was shown" {
   tab = open_sample(:toast)
   var links = Set<Text?>(), sweeps = Set<Text?>()
@@ -37,13 +28,6 @@ test "picking a dish again doesn't bring back the lunch whose answer was shown" 
   }
 
   expect links.size == 3 and sweeps.size == 3
-}
-
-test "a damaged link serves the first lunch" {
-  tab = open_tab(
-    each("/?lunch=soup&seed=1", "/?lunch=club", "/?lunch=club&seed=99999999999999999999")
-  )
-  expect dish_title(tab) == "Cheese on toast"
 }
 
 fn win_toast(tab: BrowserTab) {

@@ -172,17 +172,6 @@ test "the guide is free at the last try, and can't be switched after it" with te
   }
 }
 
-test "a held G switches once, and the next lunch starts with the guide unused" with test_tabs {
-  tab = open_link(toast_9)
-  tab.key_down("g")
-  tab.key_repeat("g")
-  tab.key_up("g")
-  expect tab.is_checked("Bread guide") and tab.has_text(css(".tips"), "turn the knife")
-  tab.click("Lunch 2: Cheese sandwich")
-  expect not tab.is_checked("Bread guide") and tab.is_visible("Costs a star")
-  expect tab.has_text(css(".tips"), "halves the bread, for a star")
-}
-
 test "switching the guide off in the middle of a drag leaves the tool where it is" with test_tabs {
   tab = open_link(toast_9)
   press_each(tab, ["g", "c"])

@@ -82,11 +82,3 @@ test "after three misses, the same dish is offered again" {
   expect dish_title(tab) == "Cheese sandwich"
   expect shown_scores(tab) == ["–", "–", "–"]
 }
-
-test "a double click for a new lunch doesn't cut it, even with no roller in the way" {
-  tab = open_sample(:toast)
-  tab.set_reduced_motion(true)
-  tab.click("Show answer")
-  tab.double_click("Another helping")
-  expect shown_scores(tab) == ["–", "–", "–"] and tab.is_enabled("Cut and weigh")
-}

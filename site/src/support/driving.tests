@@ -1,5 +1,5 @@
 // Playing the page, as a person would.
-import test_tabs { BrowserTab, open_tab, wait }
+import test_tabs { BrowserTab, css, open_blank_tab, open_tab, wait }
 import ../aim
 import ../menu { Dish }
 import ./reading { canvas, pixels_per_millimeter, slider }
@@ -14,6 +14,22 @@ pub fn open_link(link: Str) -> BrowserTab {
 }
 
 pub fn open_sample(dish: Dish) -> BrowserTab { open_link(sample_link(dish)) }
+
+// Opens the page on a touch screen, and lets the roller pass.
+pub fn open_phone(link: Str, width: Int, height: Int) -> BrowserTab {
+  tab = open_blank_tab()
+  tab.add_touch_screen()
+  tab.resize(width, height)
+  tab.visit(link)
+  tab.set_frame_rate(10)
+  wait(3s)
+  tab
+}
+
+pub fn scroll_to_foot(tab: BrowserTab) {
+  tab.scroll_by(css(".scales"), 0.0, 5000.0)
+  wait(500ms)
+}
 
 pub fn point_on_road(tab: BrowserTab, x: F64, y: F64) {
   scale = pixels_per_millimeter(tab)

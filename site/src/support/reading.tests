@@ -2,6 +2,7 @@
 import test_tabs { BrowserTab, TestColor, css, wait }
 import ../menu { Dish }
 
+pub const whole_page = css(".page")
 pub const canvas = css("canvas")
 pub const slider = css(".slider input")
 

@@ -1,5 +1,8 @@
+// Links to a lunch: following one, copying one, and what a damaged one gets.
 import test_tabs { BrowserTab, css, open_tab, role }
 import ./support/reading { dish_title }
+
+with test_tabs
 
 const apology = "That link doesn't name a lunch, so here's another."
 
@@ -8,15 +11,33 @@ fn link_in_play(tab: BrowserTab) -> Text {
   (tab.copied() else "").cut('?').1 else ""
 }
 
-test "a damaged link says so, until another lunch is served" with test_tabs {
+test "a link serves its lunch until the player moves on, and can be copied" {
+  tab = open_tab("/?lunch=club&seed=41")
+  expect dish_title(tab) == "Club sandwich"
+  tab.click("Copy a link to this lunch")
+  expect (tab.copied() else "").ends_with("/?lunch=club&seed=41")
+  tab.click("Lunch 2: Cheese sandwich")
+  expect tab.address() == "/"
+}
+
+test "a damaged link says so, until another lunch is served" {
   set_time_limit(120s)
-  tab = open_tab(each("/?lunch=club&seed=9.", "/?lunch=soup&seed=9", "/?lunch=club", "/?seed=9"))
+  tab = open_tab(
+    each(
+      "/?lunch=club&seed=9.",
+      "/?lunch=club&seed=99999999999999999999",
+      "/?lunch=soup&seed=1",
+      "/?lunch=soup&seed=9",
+      "/?lunch=club",
+      "/?seed=9",
+    )
+  )
   expect dish_title(tab) == "Cheese on toast" and tab.is_visible(apology)
   tab.click("Lunch 2: Cheese sandwich")
   expect not tab.is_visible(apology) and tab.address() == "/"
 }
 
-test "the message is in view, covers no control, and moves none as it goes" with test_tabs {
+test "the message is in view, covers no control, and moves none as it goes" {
   set_time_limit(120s)
   (width, height) = each((1366, 650), (390, 800), (360, 640))
   tab = open_tab("/?lunch=club&seed=9.")
@@ -32,7 +53,7 @@ test "the message is in view, covers no control, and moves none as it goes" with
   expect not tab.is_visible(apology) and tab.bounding_box(css(".controls")) == controls
 }
 
-test "a plain visit and a good link say nothing" with test_tabs {
+test "a plain visit and a good link say nothing" {
   set_time_limit(120s)
   for address in ["/", "/?x=1"] { expect not open_tab(address).is_visible(apology) }
 
@@ -51,8 +72,7 @@ const seed_parts: List<(Text, Text?)> = [
   ("", none), ("seed=-09", "-9"), ("seed=9+", none), ("seed=%zz", none), ("seed", none),
 ]
 
-test "any address with a lunch or a seed either serves that lunch or says that it hasn't"
-    with test_tabs {
+test "any address with a lunch or a seed either serves that lunch or says that it hasn't" {
   set_time_limit(300s)
   tab = open_tab("/")
   tab.set_reduced_motion(true)
