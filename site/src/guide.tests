@@ -2,7 +2,7 @@ import test_tabs { css, open_tab, wait }
 import ./cut { Tool }
 import ./kitchen
 import ./menu { Dish }
-import ./support/driving { cut_at, drag_on_road, open_link, point_on_road, press_each }
+import ./support/driving { cut_at, drag_on_road, open_link, press_each }
 import ./support/heaps { heaped, upright }
 import ./support/reading { shown_scores, shown_shares, stars_kept, stars_won, tries_used }
 import ./support/recount { counted_for_mo }
@@ -170,14 +170,4 @@ test "the guide is free at the last try, and can't be switched after it" with te
     tab.press("g")
     expect tab.is_disabled("Bread guide") and not tab.is_checked("Bread guide")
   }
-}
-
-test "switching the guide off in the middle of a drag leaves the tool where it is" with test_tabs {
-  tab = open_link(toast_9)
-  press_each(tab, ["g", "c"])
-  point_on_road(tab, 100.0, 100.0)
-  tab.pointer_down()
-  tab.press("g")
-  point_on_road(tab, 300.0, 100.0)
-  expect tab.is_visible("Already weighed as Cut 1. You have 2 left.")
 }

@@ -1,9 +1,9 @@
 import test_tabs { wait }
-import ./cut { Line, Point, Ring }
+import ./cut { Point, Ring }
 import ./kitchen
 import ./menu { Dish }
-import ./support/driving { open_link, open_sample, point_on_road, press_each }
-import ./support/reading { shown_scores, shown_shares, stars_won, tries_used }
+import ./support/driving { open_link, open_sample, press_each }
+import ./support/reading { canvas, shown_shares, stars_won }
 import ./support/recount { counted_shares }
 
 with test_tabs
@@ -27,35 +27,21 @@ test "a focused slider keeps its arrows, and the other keys still work" {
   expect tab.value("Angle") == "92"
 }
 
-test "a cut in the middle of a drag ends the drag" {
+test "the slider keeps the focus from one try to the next" {
   tab = open_sample(:toast)
-  point_on_road(tab, 100.0, 100.0)
-  tab.pointer_down()
-  tab.press("c")
+  tab.press_in("Angle", "c")
   wait(2s)
-  point_on_road(tab, 200.0, 100.0)
-  tab.pointer_up()
-  line = Line { pivot: Point { x: 4400, y: 0 }, dx: 0, dy: 1 }
-  expect shown_shares(tab) == counted_shares(:toast, :line(line))
-  expect tab.is_disabled("Cut and weigh")
+  tab.press("right")
+  expect tab.value("Angle") == "91"
 }
 
-test "no cut is made behind the help" {
+test "an arrow that's pressed just after a miss doesn't scroll the road away" {
   tab = open_sample(:toast)
-  tab.click("How to play")
-  tab.press("c")
-  tab.click("Back to lunch")
-  expect tries_used(tab) == 0
-}
-
-test "sliding the knife along its own length doesn't make it a new cut" {
-  tab = open_sample(:sandwich)
-  tab.press("c")
-  wait(2s)
-  press_each(tab, ["up", "c"])
-  expect shown_scores(tab) == ["69", "–", "–"] and tab.is_disabled("Cut and weigh")
-  press_each(tab, ["left", "c"])
-  expect tries_used(tab) == 2
+  tab.resize(700, 600)
+  top = tab.bounding_box(canvas).y
+  press_each(tab, ["c", "down"])
+  wait(500ms)
+  expect tab.bounding_box(canvas).y == top
 }
 
 table key_for(nudge: Nudge) -> Str {

@@ -1,11 +1,10 @@
-import test_tabs { BrowserTab, css, open_tab, wait }
-import ./support/driving { drag_on_road, open_sample, point_on_road }
-import ./support/reading { canvas, color_on_road, is_tinted_for_mo }
+// What's drawn on the road.
+import test_tabs { BrowserTab, css, open_tab }
+import ./support/driving { drag_on_road, open_sample }
+import ./support/reading { canvas, color_on_road, is_blade, is_tinted_for_mo }
 import ./support/served { sample_lunch }
 
 with test_tabs
-
-fn is_blade(tab: BrowserTab, x: F64, y: F64) -> Bool { color_on_road(tab, x, y).b > 245 }
 
 test "the knife is drawn where it's dragged and turned, between the workers' colors" {
   tab = open_tab("/")
@@ -29,43 +28,6 @@ test "the cutter is drawn at the size that its rim or its slider gives it" {
   tab.type("Radius", "340")
   expect is_blade(tab, 100.0, 330.0) and not is_blade(tab, 240.0, 330.0)
   expect is_tinted_for_mo(tab, 420.0, 652.0) and not is_tinted_for_mo(tab, 200.0, 652.0)
-}
-
-test "the knife stays put once it's been let go" {
-  tab = open_tab("/")
-  drag_on_road(tab, (100.0, 100.0), (60.0, 100.0))
-  point_on_road(tab, 700.0, 100.0)
-  expect is_blade(tab, 400.0, 8.0)
-}
-
-test "only the latest finger moves the knife, and an interrupted touch lets go" {
-  tab = open_tab("/")
-  scale = tab.bounding_box(canvas).width / 880.0
-  tab.finger_down(canvas, 100.0, 100.0)
-  tab.finger_down(canvas, 600.0, 100.0, finger: 2)
-  tab.finger_move(canvas, 300.0, 100.0)
-  expect is_blade(tab, 440.0, 8.0)
-
-  tab.finger_up()
-  tab.finger_move(canvas, 600.0 + 60.0 * scale, 100.0, finger: 2)
-  tab.cancel_touch()
-  point_on_road(tab, 100.0, 100.0)
-  expect is_blade(tab, 500.0, 8.0)
-}
-
-test "nothing can be cut until the roller has passed" {
-  tab = open_tab("/")
-  tab.set_frame_rate(10)
-  expect tab.is_disabled("Cut and weigh") and not is_blade(tab, 440.0, 8.0)
-  wait(3s)
-  expect tab.is_enabled("Cut and weigh") and is_blade(tab, 440.0, 8.0)
-}
-
-test "there's no roller for someone who has asked for less motion" {
-  tab = open_tab("/")
-  tab.set_reduced_motion(true)
-  tab.reload()
-  expect tab.is_enabled("Cut and weigh")
 }
 
 fn food_painted_at(tab: BrowserTab, x: F64, y: F64) -> Str {

@@ -59,17 +59,12 @@ test "the sweep follows a win by itself, and can be skipped and watched again" {
   expect mo > 324.0 and curve(tab, "cheese") == ["0.0,{(100.0 - mo / 6.0).to_fixed(1)}"]
 }
 
-test "the answer can't be copied for a win" {
-  tab = open_sample(:sandwich)
-  expect tab.is_visible("Cut and weigh")
-  tab.click("Show answer")
-  wait(6s)
-  expect not tab.is_visible("Cut and weigh") and tab.is_disabled("Angle")
-}
-
 test "no key, drag or wait brings back a cut once the answer has been shown" {
-  tab = open_sample(:toast)
-  aim_at_answer(tab, :toast)
+  set_time_limit(120s)
+  dish = each(Dish.toast, Dish.sandwich)
+  tab = open_sample(dish)
+  aim_at_answer(tab, dish)
+  expect tab.is_visible("Cut and weigh")
   for button in ["Show answer", "Skip ahead", "Watch again"] {
     tab.click(button)
     tab.press("c")
@@ -80,7 +75,7 @@ test "no key, drag or wait brings back a cut once the answer has been shown" {
   drag_on_road(tab, (20.0, 20.0), (21.0, 20.0))
   tab.press_in("Watch again", "c")
   expect tries_used(tab) == 0 and not tab.is_visible("Cut and weigh")
-  expect stars_kept(tab, :toast) == "0 stars"
+  expect tab.is_disabled("Angle") and stars_kept(tab, dish) == "0 stars"
 }
 
 test "picking another lunch stops the sweep" {

@@ -26,6 +26,8 @@ pub fn color_on_road(tab: BrowserTab, x: F64, y: F64) -> TestColor {
   tab.color_at(canvas, x * scale, y * scale)
 }
 
+pub fn is_blade(tab: BrowserTab, x: F64, y: F64) -> Bool { color_on_road(tab, x, y).b > 245 }
+
 // Mo's side is tinted blue, and Bert's is tinted pink.
 pub fn is_tinted_for_mo(tab: BrowserTab, x: F64, y: F64) -> Bool {
   color = color_on_road(tab, x, y)

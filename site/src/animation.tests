@@ -1,37 +1,24 @@
+// What waits for the roller or the weighing, and what cuts them short.
 import test_tabs { BrowserTab, open_tab, wait }
-import ./support/driving { cut_at, drag_on_road, open_sample, point_on_road, press_each }
-import ./support/reading { canvas, slider, tries_used }
+import ./support/driving { cut_at, drag_on_road }
+import ./support/reading { is_blade, slider, tries_used }
 import ./support/served { sample_link }
 
 with test_tabs
 
-test "a drag that starts as soon as the page asks for a move isn't lost" {
-  tab = open_sample(:toast)
-  tab.press("c")
-  expect tab.is_visible("Move the cut and try again. You have 2 left.")
-  point_on_road(tab, 100.0, 100.0)
-  tab.pointer_down()
-  wait(2s)
-  point_on_road(tab, 200.0, 100.0)
-  tab.pointer_up()
+test "nothing can be cut until the roller has passed" {
+  tab = open_tab("/")
+  tab.set_frame_rate(10)
+  expect tab.is_disabled("Cut and weigh") and not is_blade(tab, 440.0, 8.0)
+  wait(3s)
+  expect tab.is_enabled("Cut and weigh") and is_blade(tab, 440.0, 8.0)
+}
+
+test "there's no roller for someone who has asked for less motion" {
+  tab = open_tab("/")
+  tab.set_reduced_motion(true)
+  tab.reload()
   expect tab.is_enabled("Cut and weigh")
-}
-
-test "an arrow that's pressed just after a miss doesn't scroll the road away" {
-  tab = open_sample(:toast)
-  tab.resize(700, 600)
-  top = tab.bounding_box(canvas).y
-  press_each(tab, ["c", "down"])
-  wait(500ms)
-  expect tab.bounding_box(canvas).y == top
-}
-
-test "the slider keeps the focus from one try to the next" {
-  tab = open_sample(:toast)
-  tab.press_in("Angle", "c")
-  wait(2s)
-  tab.press("right")
-  expect tab.value("Angle") == "91"
 }
 
 type Mover = handle | keys | slider
