@@ -1,6 +1,6 @@
 import test_tabs { css }
 import ./support/driving { cut_at, open_link }
-import ./support/reading { remarks, shown_shares, tries_won }
+import ./support/reading { commentary_lines, remarks, shown_shares, tries_won }
 import ./support/served { pickled_14, sandwich_1, toast_9 }
 
 with test_tabs
@@ -94,4 +94,13 @@ test "a perfect cut blames no food" {
   expect shown_shares(tab) == ["Mo: 450", "Bert: 450", "Mo: 300", "Bert: 300"]
   expect tab.is_visible("Perfect! You scored 100")
   expect tab.is_visible("Every food is halved to the crumb.")
+}
+
+test "an answer that's shown before any cut is explained, with no verdict" {
+  tab = open_link(toast_9)
+  tab.click("Show answer")
+  expect commentary_lines(tab) == [
+    "Here's how it's done",
+    "The green line always halves the bread. It turns until it halves the cheese too.",
+  ]
 }

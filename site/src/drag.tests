@@ -1,4 +1,4 @@
-// Which pointer has the tool, and what ends its drag.
+// Which pointer has the tool, and what ends its drag. test/mouse_buttons.py has the right button.
 import test_tabs { open_tab, wait }
 import ./cut { Line, Point }
 import ./support/driving { drag_on_road, open_link, open_sample, point_on_road, press_each }

@@ -1,6 +1,8 @@
 // Links to a lunch: following one, copying one, and what a damaged one gets.
+// test/refused_clipboard.py has a browser that won't copy.
 import test_tabs { BrowserTab, css, open_tab, role }
-import ./support/reading { dish_title }
+import ./support/driving { cut_at, open_link }
+import ./support/reading { dish_title, shown_shares, tries_used }
 
 with test_tabs
 
@@ -35,6 +37,19 @@ test "a damaged link says so, until another lunch is served" {
   expect dish_title(tab) == "Cheese on toast" and tab.is_visible(apology)
   tab.click("Lunch 2: Cheese sandwich")
   expect not tab.is_visible(apology) and tab.address() == "/"
+}
+
+test "a link that's copied at a damaged one serves the lunch in play, with no message" {
+  set_time_limit(120s)
+  tab = open_link("/?lunch=club&seed=9.")
+  cut_at(tab, [50])
+  query = link_in_play(tab)
+  expect tab.is_visible("Copied. The link serves this very lunch.") and tab.is_visible(apology)
+
+  friend = open_link("/?{query}")
+  expect dish_title(friend) == "Cheese on toast" and not friend.is_visible(apology)
+  cut_at(friend, [50])
+  expect tries_used(friend) == 1 and shown_shares(friend) == shown_shares(tab)
 }
 
 test "the message is in view, covers no control, and moves none as it goes" {

@@ -135,6 +135,28 @@ test "two separate clicks, or two presses of G, switch the guide twice however q
   }
 }
 
+test "a quick second press of Cut and weigh counts if the tool has moved" {
+  tab = open_link(toast_9)
+  tab.focus("Cut and weigh")
+  for key in ["enter", "e", "enter"] {
+    tab.press(key)
+    wait(150ms)
+  }
+
+  expect shown_scores(tab) == ["1", "0", "–"]
+}
+
+test "a quick second tap on the guide's switch counts if the tool has moved" {
+  tab = open_phone(toast_9, 390, 800)
+  tab.tap("Bread guide")
+  wait(250ms)
+  tab.type("Angle", "33")
+  wait(250ms)
+  tab.tap("Bread guide")
+  expect not tab.is_checked("Bread guide") and tab.is_visible("Paid for")
+  expect tab.value("Angle") == "33"
+}
+
 test "holding C down spends only one try" {
   tab = open_sample(:toast)
   tab.key_down("c")

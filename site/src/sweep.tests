@@ -1,12 +1,13 @@
 // The sweep that shows the answer: on the road, on the scales and on the graph.
 import test_tabs { TestColor, css, wait }
 import ./menu { Dish }
-import ./support/driving { aim_at_answer, drag_on_road, open_sample }
+import ./support/driving { aim_at_answer, cut_at, drag_on_road, open_link, open_sample }
 import ./support/reading {
-  color_on_road, curve, old_figures, scales_caption, shown_shares, stars_kept, tries_used,
+  color_on_road, commentary_lines, curve, main_button, old_figures, scales_caption, shown_scores,
+  shown_shares, stars_kept, tries_used,
 }
 import ./support/recount { counted_for_mo, counted_shares }
-import ./support/served { sample_lunch }
+import ./support/served { pickled_14, sample_lunch }
 
 with test_tabs
 
@@ -57,6 +58,28 @@ test "the sweep follows a win by itself, and can be skipped and watched again" {
   expect curve(tab, "bread") == ["0.0,50.0"]
   mo = shown_shares(tab)[2].strip_prefix("Mo: ")?.to_float() else panic("no count")
   expect mo > 324.0 and curve(tab, "cheese") == ["0.0,{(100.0 - mo / 6.0).to_fixed(1)}"]
+}
+
+test "the sweep follows the ring's fifth miss by itself, and the round earns nothing" {
+  set_time_limit(120s)
+  tab = open_link(pickled_14)
+  expect tab.is_visible("Halve all three with one ring")
+  cut_at(tab, [100, 150, 200])
+  expect tab.is_visible("Costs a star")
+  cut_at(tab, [250])
+  expect tab.is_visible("Free now")
+  cut_at(tab, [300])
+  expect shown_scores(tab) == ["1", "2", "22", "67", "24"]
+
+  wait(3s)
+  expect scales_caption(tab) == "Searching for a fair cut…"
+  expect commentary_lines(tab).last()
+    == "The green ring keeps the bread and cheese fair. It roams until the pickle is too."
+
+  wait(5s)
+  expect scales_caption(tab) == "The green cut scores 98"
+  expect tab.texts(main_button) == ["Another helping"]
+  for dish in Dish.all { expect stars_kept(tab, dish) == "0 stars" }
 }
 
 test "no key, drag or wait brings back a cut once the answer has been shown" {

@@ -165,3 +165,19 @@ test "a turned sweep keeps the bread's curve flat where it runs over crumbs" wit
   expect cheese_percents(tab)[0] < 46.0
   expect curve(tab, "bread").count(point => point.ends_with(",50.0")) == 253
 }
+
+test "an answer that runs through a crumb swaps the shares exactly when it's turned"
+    with test_tabs {
+  set_time_limit(120s)
+  tab = open_link("/?lunch=toast&seed=29")
+  cut_at(tab, [10, 190])
+  expect shown_scores(tab) == ["36", "36", "–"]
+  tab.click("Show answer")
+  wait(5500ms)
+  expect shown_shares(tab) == ["Mo: 450", "Bert: 450", "Mo: 302", "Bert: 298"]
+  expect scales_caption(tab) == "The green cut scores 99"
+
+  tab.click("Cut 1")
+  expect shown_shares(tab) == ["Mo: 450", "Bert: 450", "Mo: 298", "Bert: 302"]
+  expect scales_caption(tab) == "The green cut scores 99"
+}
