@@ -152,11 +152,11 @@ nav { display: flex; gap: 6px }
 .controls > button { flex: 1 0 7.5em; min-height: 46px; padding-inline: 2px; line-height: 1.2; white-space: normal }
 .controls .primary { flex-basis: 9em; background: var(--sign); color: var(--ink); font-size: 1.05rem; font-weight: 700 }
 
-.attempts { display: flex; flex: 2 0 170px; gap: 4px; margin: 0; padding: 0; list-style: none }
+.tries { display: flex; flex: 2 0 170px; gap: 4px; margin: 0; padding: 0; list-style: none }
 
-.attempts li { flex: 1; margin: 0 }
+.tries li { flex: 1; margin: 0 }
 
-.attempt {
+.try {
   display: grid;
   justify-content: stretch;
   gap: 0;
@@ -169,11 +169,11 @@ nav { display: flex; gap: 6px }
   text-align: center;
 }
 
-.attempts small { color: inherit; font-size: 0.72rem }
-.attempts .made { border-style: solid; color: var(--foreground) }
-.attempts .made:hover { border-color: var(--sign) }
-.attempts .won { border-color: var(--fair); color: var(--fair) }
-.attempts [aria-current="true"] { background: var(--picked); color: var(--ink) }
+.tries small { color: inherit; font-size: 0.72rem }
+.tries .made { border-style: solid; color: var(--foreground) }
+.tries .made:hover { border-color: var(--sign) }
+.tries .won { border-color: var(--fair); color: var(--fair) }
+.tries [aria-current="true"] { background: var(--picked); color: var(--ink) }
 
 .slider { display: grid; flex: 5 0 170px; grid-template-columns: 1fr auto; align-items: center; padding: 0 4px; line-height: 1.1 }
 .slider input { grid-area: 2 / 1 / auto / -1; width: 100% }
@@ -190,17 +190,17 @@ nav { display: flex; gap: 6px }
   .controls { column-gap: 6px }
   .controls > button { flex-basis: 6.8em }
   .controls .primary { flex-basis: 7.6em }
-  .attempts { flex-basis: 155px; gap: 2px }
-  .attempts small { font-size: 0.65rem; white-space: nowrap }
+  .tries { flex-basis: 155px; gap: 2px }
+  .tries small { font-size: 0.65rem; white-space: nowrap }
   .slider { flex-basis: 110px }
 }
 
 @container (width < 625px) {
-  .attempts, .slider { flex-basis: calc(50% - 65px) }
+  .tries, .slider { flex-basis: calc(50% - 65px) }
 }
 
 @container (width < 460px) {
-  .attempts { flex-basis: 100% }
+  .tries { flex-basis: 100% }
   .slider { flex-basis: 60% }
 }
 

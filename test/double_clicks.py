@@ -50,7 +50,7 @@ def what_each_press_shows(browser, press):
     with Tab(browser, "/?lunch=platter&seed=26", media={"prefers-reduced-motion": "reduce"}) as tab:
         for control, words in [
             (MAIN_BUTTON, "Cut and weigh"),
-            (".attempt.made small", "Cut 1"),
+            (".try.made small", "Cut 1"),
             (SWITCH, ""),
             (SWITCH, ""),
             (".guide span", "Bread guide"),

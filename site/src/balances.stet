@@ -9,16 +9,12 @@ live caption: Text = match game.phase {
   :sweeping => "Searching for a fair cut…"
   :finished => "The green cut scores {scales.score(game.round.lunch.portions, game.swept_cut)}"
   _ if game.splits.is_empty() => "Nothing weighed yet"
-  _ if game.picked + 1 == game.round.attempts.size => "Your last cut"
+  _ if game.picked + 1 == game.round.tries.size => "Your last cut"
   else => "Looking back at Cut {game.picked + 1}"
 }
 
 // While the sweep has the scales, the player's own figures stay beside it.
-live players_splits: List<Split> = if game.is_done {
-  game.picked_attempt?.splits else []
-} else {
-  []
-}
+live players_splits: List<Split> = if game.is_done { game.picked_try?.splits else [] } else { [] }
 
 pub view Balances() {
   <h4 class.sweep={game.is_done}>{@caption}</h4>

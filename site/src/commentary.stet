@@ -1,18 +1,18 @@
 // What the page says about the state of play.
 import ./cut { Tool, Worker }
 import ./game
-import ./round { Attempt }
+import ./round { Try }
 import ./scales { Split, least_fair, least_fair_percent, winning_score }
 
 pub view Commentary() {
   <div class="commentary" role="status">
-    if game.picked_attempt is some(attempt) {
-      <h3 class.won={attempt.score >= winning_score}>
+    if game.picked_try is some(tried) {
+      <h3 class.won={tried.is_win()}>
         <small>"Cut {game.picked + 1}"</small>
         " "
-        <span>{headline(attempt)}</span>
+        <span>{headline(tried)}</span>
       </h3>
-      if least_fair(attempt.splits) is some(split) { <p>{complaint(split)}</p> }
+      if least_fair(tried.splits) is some(split) { <p>{complaint(split)}</p> }
     } else if game.is_done {
       <h3>"Here's how it's done"</h3>
     } else {
@@ -31,13 +31,13 @@ pub view Commentary() {
 }
 
 view Advice() {
-  live left = game.round.cuts_left()
+  live left = game.round.tries_left()
 
   if game.round.guide_refuses(game.cut) {
     <p class="refusal">{why_not_halved(game.round.tool())}</p>
   } else if game.repeated is some(index) {
     <p class="refusal">"Already weighed as Cut {index + 1}. You have {@left} left."</p>
-  } else if game.round.attempts.size > 0 {
+  } else if game.round.tries.size > 0 {
     <p class="hint">"Move the cut and try again. You have {@left} left."</p>
   }
 }
@@ -80,10 +80,10 @@ table explanation(tool: Tool) -> Str {
   :cutter => "The green ring keeps the bread and cheese fair. It roams until the pickle is too."
 }
 
-fn headline(attempt: Attempt) -> Text {
-  if attempt.score == 100 { return "Perfect! You scored 100" }
-  if attempt.score >= winning_score { return "Fair shares! You scored {attempt.score}" }
-  "You scored {attempt.score}, and {winning_score} wins"
+fn headline(tried: Try) -> Text {
+  if tried.score == 100 { return "Perfect! You scored 100" }
+  if tried.is_win() { return "Fair shares! You scored {tried.score}" }
+  "You scored {tried.score}, and {winning_score} wins"
 }
 
 fn complaint(split: Split) -> Text {

@@ -3,12 +3,11 @@ import ./aim
 import ./cut { largest_radius, smallest_radius, units_per_millimeter }
 import ./game
 import ./presses { once }
-import ./round { cuts_allowed }
-import ./scales { winning_score }
+import ./round { tries_allowed }
 
 pub view Controls() {
   <div class="controls">
-    <Attempts/>
+    <Tries/>
     <Slider/>
     <GuideSwitch/>
     <AnswerButton/>
@@ -16,25 +15,25 @@ pub view Controls() {
   </div>
 }
 
-view Attempts() {
-  <ol class="attempts" aria-label="Your cuts">
-    for index in 0..cuts_allowed(game.round.tool()) {
+view Tries() {
+  <ol class="tries" aria-label="Your cuts">
+    for index in 0..tries_allowed(game.round.tool()) {
       label = "Cut {index + 1}"
       <li>
-        if game.round.attempts.get(index) is some(attempt) {
+        if game.round.tries.get(index) is some(tried) {
           <button
-            class="plain attempt made"
-            class.won={attempt.score >= winning_score}
+            class="plain try made"
+            class.won={tried.is_win()}
             aria-label={label}
             aria-describedby="score-{index}"
             aria-current={index == game.picked}
             on.click={game.look_back(index)}
           >
             <small>{label}</small>
-            <b id="score-{index}">"{attempt.score}"</b>
+            <b id="score-{index}">"{tried.score}"</b>
           </button>
         } else {
-          <div class="attempt"><small>{label}</small><b>"–"</b></div>
+          <div class="try"><small>{label}</small><b>"–"</b></div>
         }
       </li>
     }
@@ -56,7 +55,7 @@ view GuideSwitch() {
     <small id="guide-price">
       if game.round.guide != :unused {
         "Paid for"
-      } else if game.can_aim and game.round.cuts_left() == 1 {
+      } else if game.can_aim and game.round.tries_left() == 1 {
         "Free now"
       } else {
         "Costs a star"

@@ -26,7 +26,7 @@ var play = Play(@serving.lunch, has_roller: likes_motion())
 pub live round = @play.round
 pub live phase = @play.phase
 pub live picked = @play.picked
-pub live picked_attempt = @play.picked_attempt()
+pub live picked_try = @play.picked_try()
 pub var cut = @round.tool().resting_cut()
 
 // How much of a timed phase has passed, from 0 to 1.
@@ -53,7 +53,7 @@ pub live swept_cut = @shown_sweep[@sweep_step]
 pub live splits = if @is_done {
   weigh(@round.lunch.portions, @swept_cut)
 } else {
-  @picked_attempt?.splits else []
+  @picked_try?.splits else []
 }
 
 // A win moves on to the next dish, if there is one.
@@ -163,13 +163,13 @@ pub fn adjust(setting: Int) {
 pub fn look_back(index: Size) {
   @play.look_back(index)
   @hold = none
-  if start_aiming() { @cut = @round.attempts[index].cut }
+  if start_aiming() { @cut = @round.tries[index].cut }
 }
 
 pub live can_cut = @play.allows(@cut)
 
 // The try that a cut here would repeat. Saying so straight after a cut would read as its refusal.
-pub live repeated = if @has_just_cut { none } else { @round.find_attempt(@cut) }
+pub live repeated = if @has_just_cut { none } else { @round.find_try(@cut) }
 
 pub fn make_cut() {
   @has_just_cut = @play.make_cut(@cut)

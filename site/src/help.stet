@@ -4,7 +4,7 @@ import widgets/dialog
 import widgets/shortcuts
 import ./guide
 import ./keys
-import ./round { cuts_allowed }
+import ./round { tries_allowed }
 import ./scales { winning_score }
 
 pub view Help() {
@@ -22,8 +22,8 @@ pub view Help() {
     <dialog.Dialog aria-label="How to play" on.close={@is_open = false}>
       <h2 tabindex="-1" autofocus>"How to play"</h2>
       <p>
-        "Halve every food with a single cut. You get {cuts_allowed(:knife)} tries with the knife, "
-        "and {cuts_allowed(:cutter)} with the ring."
+        "Halve every food with a single cut. You get {tries_allowed(:knife)} tries with the knife, "
+        "and {tries_allowed(:cutter)} with the ring."
       </p>
       <p>
         "Only the least fairly divided food counts. Its smaller share, as a percentage of a true "

@@ -13,7 +13,7 @@ import ./vector { Vector }
 with test_tabs
 
 fn picked_boxes(tab: BrowserTab) -> List<Text> {
-  tab.texts(css(`.attempts [aria-current="true"] small`))
+  tab.texts(css(`.tries [aria-current="true"] small`))
 }
 
 // Looks along a line through the road's middle, where these tests' sandwich leaves the road bare.
@@ -28,7 +28,7 @@ test "a used box brings back its verdict, workers, scales and mark, and a new cu
   set_time_limit(120s)
   tab = open_link(sandwich_1)
   cut_at(tab, [38, 60])
-  expect tab.count(css(".attempts button")) == 2 and picked_boxes(tab) == ["Cut 2"]
+  expect tab.count(css(".tries button")) == 2 and picked_boxes(tab) == ["Cut 2"]
   how = each("click", "enter", "space")
   if how == "click" { tab.click("Cut 1") } else { tab.press_in("Cut 1", how) }
   expect picked_boxes(tab) == ["Cut 1"] and tab.value("Angle") == "38"

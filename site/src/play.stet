@@ -3,7 +3,7 @@
 import ./cut { Cut }
 import ./guide { gives_each_446 }
 import ./lunch { Lunch }
-import ./round { Attempt, Round }
+import ./round { Try, Round }
 
 pub type Phase = rolling | aiming | weighing | sweeping | finished
 
@@ -13,12 +13,12 @@ pub type Play {
   pub readonly phase: Phase,
   pub readonly picked: Size = 0,
 }
-  claim @round.attempts.is_empty() or @picked < @round.attempts.size
+  claim @round.tries.is_empty() or @picked < @round.tries.size
   // The player is never left aiming with no cut to make.
   claim if @phase is :rolling | :aiming { not @round.is_over() }
   // The round is never swapped for another, which would give its tries back.
   claim every method {
-    identical(@round.lunch, old @round.lunch) and @round.attempts.starts_with(old @round.attempts)
+    identical(@round.lunch, old @round.lunch) and @round.tries.starts_with(old @round.tries)
   }
   // Nor is the guide's use forgotten, which would give its star back.
   claim every method { old @round.guide == :unused or @round.guide != :unused }
@@ -30,7 +30,7 @@ pub type Play {
   }
 
 pub fn Play.new(take lunch: Lunch, has_roller: Bool = true) -> Play {
-  claim result.round.lunch == lunch and result.round.attempts.is_empty()
+  claim result.round.lunch == lunch and result.round.tries.is_empty()
   claim result.round.guide == :unused
   claim result.phase == if has_roller { :rolling } else { :aiming }
 
@@ -40,15 +40,15 @@ pub fn Play.new(take lunch: Lunch, has_roller: Bool = true) -> Play {
 pub fn Play.is_answer_shown(self) -> Bool { @phase is :sweeping | :finished }
 pub fn Play.can_aim(self) -> Bool { not @is_answer_shown() and not @round.is_over() }
 pub fn Play.allows(self, cut: Cut) -> Bool { @phase == :aiming and @round.allows(cut) }
-pub fn Play.picked_attempt(self) -> Attempt? { @round.attempts.get(@picked) }
+pub fn Play.picked_try(self) -> Try? { @round.tries.get(@picked) }
 
 pub fn Play.make_cut(edit self, cut: Cut) -> Bool {
   claim result == (old @phase == :aiming and (old @round).allows(cut))
   claim if result {
     @phase == :weighing
-      and @round.attempts.size == old @round.attempts.size + 1
-      and @round.attempts.last()?.cut == cut
-      and @picked == old @round.attempts.size
+      and @round.tries.size == old @round.tries.size + 1
+      and @round.tries.last()?.cut == cut
+      and @picked == old @round.tries.size
   } else {
     identical(self, old self)
   }
@@ -58,13 +58,13 @@ pub fn Play.make_cut(edit self, cut: Cut) -> Bool {
 
   if not @allows(cut) { return false }
   @phase = :weighing
-  @picked = @round.attempts.size
+  @picked = @round.tries.size
   @round.make_cut(cut)
 }
 
 pub fn Play.switch_guide(edit self, is_on: Bool) {
   claim @picked == old @picked and @phase == old @phase
-  claim identical(@round.attempts, old @round.attempts)
+  claim identical(@round.tries, old @round.tries)
   claim if old @round.guide == :unused and not is_on { @round.guide == :unused }
   claim if old @can_aim() {
     (@round.guide == :switched_on) == is_on
@@ -77,9 +77,9 @@ pub fn Play.switch_guide(edit self, is_on: Bool) {
 
 // The guide goes off, since it would move the tool away from the cut that's picked.
 pub fn Play.look_back(edit self, index: Size) {
-  require index < @round.attempts.size
+  require index < @round.tries.size
   claim @picked == index and @phase == old @phase
-  claim identical(@round.attempts, old @round.attempts) and @round.stars() == old @round.stars()
+  claim identical(@round.tries, old @round.tries) and @round.stars() == old @round.stars()
   claim if @can_aim() { @round.guide != :switched_on } else { identical(@round, old @round) }
   claim (@round.guide == :unused) == (old @round.guide == :unused)
 
@@ -108,7 +108,7 @@ pub fn Play.end_animation(edit self) {
   }
 }
 
-// Starting the sweep gives up any cuts that are left.
+// Starting the sweep gives up any tries that are left.
 pub fn Play.toggle_sweep(edit self) {
   claim @is_answer_shown() and identical(@round, old @round)
   claim (@phase == :sweeping) != (old @phase == :sweeping)

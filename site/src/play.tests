@@ -92,8 +92,8 @@ test "play follows a plain model of the rules" (tool: Tool, steps: List<Step>) {
     }
 
     expect (play.round.guide == :switched_on) == model.is_guide_on
-    expect play.picked_attempt()?.cut == model.picked.map(place => cut_with(tool, place))
-    expect play.round.cuts_left() == model.tries - model.made.size
+    expect play.picked_try()?.cut == model.picked.map(place => cut_with(tool, place))
+    expect play.round.tries_left() == model.tries - model.made.size
     expect play.round.stars() == model.stars
     expect play.is_answer_shown() == model.has_seen_answer
   }

@@ -8,12 +8,15 @@ pub const most_stars = 3
 
 pub type Stars = Int where 0 <= it <= most_stars
 
-pub data Attempt { cut: Cut, splits: List<Split>, score: Score }
+// A cut that has been weighed. A variable for one is called `tried`, since `try` is a keyword.
+pub data Try { cut: Cut, splits: List<Split>, score: Score }
+
+pub fn Try.is_win(self) -> Bool { @score >= winning_score }
 
 pub type Guide = unused | switched_on | switched_off
 
 // Three foods are much harder to judge than two.
-pub table cuts_allowed(tool: Tool) -> Size {
+pub table tries_allowed(tool: Tool) -> Size {
   :knife  => 3
   :cutter => 5
 }
@@ -25,77 +28,75 @@ spec fn promised_tries(lunch: Lunch) -> Int {
 
 pub type Round {
   pub readonly lunch: Lunch,
-  pub readonly attempts: List<Attempt>,
+  pub readonly tries: List<Try>,
   pub readonly guide: Guide = :unused,
 }
-  claim @attempts.size <= promised_tries(@lunch)
-  claim every attempt in @attempts { attempt.cut.tool() == @lunch.answer.tool() }
+  claim @tries.size <= promised_tries(@lunch)
+  claim every tried in @tries { tried.cut.tool() == @lunch.answer.tool() }
   // What's kept for the page to show is the true weighing of each cut.
-  claim every attempt in @attempts {
-    attempt.score == scales.score(@lunch.portions, attempt.cut)
-      and attempt.splits == weigh(@lunch.portions, attempt.cut)
+  claim every tried in @tries {
+    tried.score == scales.score(@lunch.portions, tried.cut)
+      and tried.splits == weigh(@lunch.portions, tried.cut)
   }
   // A cut's score is that of the food that the page calls least fair.
-  claim every attempt in @attempts {
-    if least_fair(attempt.splits) is some(named) { attempt.score == named.score() }
+  claim every tried in @tries {
+    if least_fair(tried.splits) is some(named) { tried.score == named.score() }
   }
   // Nothing comes after a winning cut, so a win can't be lost.
-  claim every i in 1..@attempts.size { @attempts[i - 1].score < winning_score }
+  claim every i in 1..@tries.size { @tries[i - 1].score < winning_score }
   // No cut is weighed twice.
-  claim every later in 0..@attempts.size {
-    every earlier in 0..later { not @attempts[earlier].cut.is_same_as(@attempts[later].cut) }
+  claim every later in 0..@tries.size {
+    every earlier in 0..later { not @tries[earlier].cut.is_same_as(@tries[later].cut) }
   }
   // The lunch never changes, and no try is ever altered or given back.
   claim every method {
-    identical(@lunch, old @lunch) and @attempts.starts_with(old @attempts)
+    identical(@lunch, old @lunch) and @tries.starts_with(old @tries)
   }
   // Whatever is weighed with the guide on leaves neither worker short of bread.
   claim every method {
     if old @guide == :switched_on {
-      every i in (old @attempts.size)..@attempts.size {
-        gives_each_446(@lunch.bread(), @attempts[i].cut)
-      }
+      every i in (old @tries.size)..@tries.size { gives_each_446(@lunch.bread(), @tries[i].cut) }
     }
   }
   // The guide's use is never forgotten.
   claim every method { old @guide == :unused or @guide != :unused }
 
 pub fn Round.new(take lunch: Lunch) -> Round {
-  claim result.lunch == lunch and result.attempts.is_empty() and not result.is_over()
+  claim result.lunch == lunch and result.tries.is_empty() and not result.is_over()
   claim result.guide == :unused
 
-  Round { lunch, attempts: [] }
+  Round { lunch, tries: [] }
 }
 
 pub fn Round.tool(self) -> Tool { @lunch.answer.tool() }
 
-pub fn Round.cuts_left(self) -> Int {
-  claim result + @attempts.size == promised_tries(@lunch)
+pub fn Round.tries_left(self) -> Int {
+  claim result + @tries.size == promised_tries(@lunch)
 
-  cuts_allowed(@tool()) - @attempts.size
+  tries_allowed(@tool()) - @tries.size
 }
 
 pub fn Round.is_over(self) -> Bool {
-  claim result == (@is_won() or @attempts.size == promised_tries(@lunch))
+  claim result == (@is_won() or @tries.size == promised_tries(@lunch))
 
-  @is_won() or @cuts_left() == 0
+  @is_won() or @tries_left() == 0
 }
 
 pub fn Round.is_won(self) -> Bool {
-  claim result == any attempt in @attempts { leaves_nobody_short(@lunch.portions, attempt.cut) }
+  claim result == any tried in @tries { leaves_nobody_short(@lunch.portions, tried.cut) }
 
-  @attempts.last() is some(last) and last.score >= winning_score
+  @tries.last() is some(last) and last.is_win()
 }
 
 // The index of the try that has already weighed this cut.
-pub fn Round.find_attempt(self, cut: Cut) -> Size? {
+pub fn Round.find_try(self, cut: Cut) -> Size? {
   claim if result is some(index) {
-    index < @attempts.size and @attempts[index].cut.is_same_as(cut)
+    index < @tries.size and @tries[index].cut.is_same_as(cut)
   } else {
-    every attempt in @attempts { not attempt.cut.is_same_as(cut) }
+    every tried in @tries { not tried.cut.is_same_as(cut) }
   }
 
-  @attempts.find_where(attempt => attempt.cut.is_same_as(cut))
+  @tries.find_where(tried => tried.cut.is_same_as(cut))
 }
 
 // The guide can't halve the bread from every center, so its cuts are checked.
@@ -105,20 +106,17 @@ pub fn Round.guide_refuses(self, cut: Cut) -> Bool {
 
 // The same cut twice would only waste a try.
 pub fn Round.allows(self, cut: Cut) -> Bool {
-  not @is_over()
-    and cut.tool() == @tool()
-    and @find_attempt(cut) is none
-    and not @guide_refuses(cut)
+  not @is_over() and cut.tool() == @tool() and @find_try(cut) is none and not @guide_refuses(cut)
 }
 
 // Weighs the cut and keeps it. It's refused if the round is over, if it's from the wrong tool, if
 // it's been weighed before, or if the guide is on and it doesn't halve the bread.
 pub fn Round.make_cut(edit self, cut: Cut) -> Bool {
-  spec is_new = every attempt in old @attempts { not attempt.cut.is_same_as(cut) }
+  spec is_new = every tried in old @tries { not tried.cut.is_same_as(cut) }
   spec suits_guide = old @guide != :switched_on or gives_each_446((old @lunch).bread(), cut)
   claim result == (not old @is_over() and cut.tool() == old @tool() and is_new and suits_guide)
   claim if result {
-    @attempts.size == old @attempts.size + 1 and @attempts.last()?.cut == cut
+    @tries.size == old @tries.size + 1 and @tries.last()?.cut == cut
   } else {
     identical(self, old self)
   }
@@ -127,13 +125,13 @@ pub fn Round.make_cut(edit self, cut: Cut) -> Bool {
 
   if not @allows(cut) { return false }
   splits = weigh(@lunch.portions, cut)
-  @attempts.push(Attempt { cut, splits, score: scales.score(@lunch.portions, cut) })
+  @tries.push(Try { cut, splits, score: scales.score(@lunch.portions, cut) })
   true
 }
 
 // This does nothing once the round is over, when it could only take back a star.
 pub fn Round.switch_guide(edit self, is_on: Bool) {
-  claim identical(@attempts, old @attempts) and @stars() == old @stars()
+  claim identical(@tries, old @tries) and @stars() == old @stars()
   claim if old @is_over() { @guide == old @guide } else { (@guide == :switched_on) == is_on }
 
   // Nobody pays for a guide that they haven't had.
@@ -143,7 +141,7 @@ pub fn Round.switch_guide(edit self, is_on: Bool) {
   @guide = if is_on { :switched_on } else { :switched_off }
 }
 
-// A win earns three stars at the first cut, one at the very last, and two in between. The guide
+// A win earns three stars at the first try, one at the very last, and two in between. The guide
 // costs one of them, but never the only one.
 pub fn Round.stars(self) -> Stars {
   claim (result > 0) == @is_won()
@@ -156,19 +154,19 @@ pub fn Round.stars(self) -> Stars {
   claim if @guide != :unused { result < 3 and (result == 2) == @was_won_at_try(1) }
 
   if not @is_won() { return 0 }
-  unaided = if @attempts.size == 1 { 3 } else if @cuts_left() > 0 { 2 } else { 1 }
+  unaided = if @tries.size == 1 { 3 } else if @tries_left() > 0 { 2 } else { 1 }
   if @guide == :unused { unaided } else { max(1, unaided - 1) }
 }
 
 spec fn Round.was_won_at_try(self, number: Int) -> Bool {
-  1 <= number <= @attempts.size and leaves_nobody_short(@lunch.portions, @attempts[number - 1].cut)
+  1 <= number <= @tries.size and leaves_nobody_short(@lunch.portions, @tries[number - 1].cut)
 }
 
 // It never pays to waste a try, or to switch on the guide for nothing.
 pub proof fn a_later_win_earns_no_more(quick: Round, slow: Round) {
   require quick.tool() == slow.tool()
     and quick.is_won()
-    and quick.attempts.size <= slow.attempts.size
+    and quick.tries.size <= slow.tries.size
     and (quick.guide == :unused or slow.guide != :unused)
   claim quick.stars() >= slow.stars()
 }

@@ -11,8 +11,8 @@ fn played(cuts: [Cut]) -> Round {
 
 test "a miss names the food that was least fairly divided" {
   round = played([halves_heaped_bread])
-  expect least_fair(round.attempts[0].splits) == Split { food: :cheese, mo: 0, bert: 600 }
-  expect round.cuts_left() == 2 and not round.is_over()
+  expect least_fair(round.tries[0].splits) == Split { food: :cheese, mo: 0, bert: 600 }
+  expect round.tries_left() == 2 and not round.is_over()
 }
 
 test "an earlier win earns more stars" {
@@ -27,13 +27,13 @@ test "a fourth cut comes too late" {
 }
 
 test "a cut after a win, or from the wrong tool, is refused" {
-  expect played([heaped_toast.fair, halves_heaped_bread]).attempts.size == 1
-  expect played([Tool.cutter.resting_cut()]).attempts.is_empty()
+  expect played([heaped_toast.fair, halves_heaped_bread]).tries.size == 1
+  expect played([Tool.cutter.resting_cut()]).tries.is_empty()
 }
 
 test "a cut that's been weighed is refused, whether it was the last or an earlier one" {
-  expect played([halves_heaped_bread, halves_heaped_bread]).attempts.size == 1
-  expect played([halves_heaped_bread, halves_heaped_cheese, halves_heaped_bread]).attempts.size == 2
+  expect played([halves_heaped_bread, halves_heaped_bread]).tries.size == 1
+  expect played([halves_heaped_bread, halves_heaped_cheese, halves_heaped_bread]).tries.size == 2
 }
 
 fn stars_with_cutter(misses: Int, is_guided: Bool) -> Stars {

@@ -12,7 +12,7 @@ const handle_reach = 30.0
 // On a canvas that's narrower than this, the handles stop shrinking with the road.
 const roomy_width = 660.0
 
-live picked_cut = game.picked_attempt?.cut
+live picked_cut = game.picked_try?.cut
 
 // Some of the cuts that the sweep has passed through.
 live wake =

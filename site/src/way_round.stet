@@ -18,7 +18,7 @@ pub fn as_shown(serving: Serving, play: Play) -> List<Cut> {
     result == serving.sweep
   }
 
-  :line(knife) = play.picked_attempt()?.cut else return serving.sweep
+  :line(knife) = play.picked_try()?.cut else return serving.sweep
   :line(answer) = serving.lunch.answer else return serving.sweep
   if knife.dx * answer.dx + knife.dy * answer.dy >= 0 { return serving.sweep }
   serving.sweep.map(cut => {
@@ -28,8 +28,8 @@ pub fn as_shown(serving: Serving, play: Play) -> List<Cut> {
 }
 
 spec fn would_end_backward(serving: Serving, play: Play) -> Bool {
-  not play.round.attempts.is_empty()
-    and play.round.attempts[play.picked].cut is :line(knife)
+  not play.round.tries.is_empty()
+    and play.round.tries[play.picked].cut is :line(knife)
     and serving.sweep.last() is some(:line(end))
     and is_over_90_degrees(knife, end)
 }
@@ -44,8 +44,7 @@ spec fn square_on(across: Int, down: Int) -> Int { across * across + down * down
 
 pub proof fn it_ends_the_players_way_round(serving: Serving, play: Play, knife: Line) {
   require serving.lunch.answer.tool() == :knife
-  require not play.round.attempts.is_empty()
-    and play.round.attempts[play.picked].cut == :line(knife)
+  require not play.round.tries.is_empty() and play.round.tries[play.picked].cut == :line(knife)
   claim if as_shown(serving, play) returns shown {
     shown.last() is some(:line(end)) and not is_over_90_degrees(knife, end)
   }

@@ -203,4 +203,4 @@ class Tab:
         self.next_frames()
 
     def scores(self):
-        return self.texts(".attempts b")
+        return self.texts(".tries b")

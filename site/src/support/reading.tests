@@ -41,9 +41,9 @@ pub fn scales_caption(tab: BrowserTab) -> Text { only_text(tab, "h4") }
 // What Mo says, and then Bert.
 pub fn remarks(tab: BrowserTab) -> List<Text> { tab.texts(css("q")) }
 
-pub fn shown_scores(tab: BrowserTab) -> List<Text> { tab.texts(css(".attempts b")) }
-pub fn tries_used(tab: BrowserTab) -> Int { tab.count(css(".attempts .made")) }
-pub fn tries_won(tab: BrowserTab) -> Int { tab.count(css(".attempts .won")) }
+pub fn shown_scores(tab: BrowserTab) -> List<Text> { tab.texts(css(".tries b")) }
+pub fn tries_used(tab: BrowserTab) -> Int { tab.count(css(".tries .made")) }
+pub fn tries_won(tab: BrowserTab) -> Int { tab.count(css(".tries .won")) }
 
 // The stars on the sign that goes up after a win.
 pub fn stars_won(tab: BrowserTab) -> Text { tab.name_of(css(".win-sign .stars")) }
