@@ -14,12 +14,16 @@ live caption: Text = match game.phase {
 }
 
 // While the sweep has the scales, the player's own figures stay beside it.
-live players_splits: List<Split> = if game.is_done { game.picked_try?.splits else [] } else { [] }
+live players_splits: List<Split> = if game.is_answer_shown {
+  game.picked_try?.splits else []
+} else {
+  []
+}
 
 pub view Balances() {
-  <h4 class.sweep={game.is_done}>{@caption}</h4>
+  <h4 class.sweep={game.is_answer_shown}>{@caption}</h4>
   <Workers/>
-  <ul class="balances" class.sweep={game.is_done} aria-label="The scales">
+  <ul class="balances" class.sweep={game.is_answer_shown} aria-label="The scales">
     for index, portion in game.round.lunch.portions key portion.food {
       <Balance
         portion={portion}

@@ -12,8 +12,8 @@ pub view Commentary() {
         " "
         <span>{headline(tried)}</span>
       </h3>
-      if least_fair(tried.splits) is some(split) { <p>{complaint(split)}</p> }
-    } else if game.is_done {
+      if least_fair(tried.splits) is some(split) { <p>{verdict(split)}</p> }
+    } else if game.is_answer_shown {
       <h3>"Here's how it's done"</h3>
     } else {
       <h3>{goal(game.round.tool())}</h3>
@@ -22,7 +22,7 @@ pub view Commentary() {
         "Each still wants at least {least_fair_percent}% of every food."
       </p>
     }
-    if game.is_done {
+    if game.is_answer_shown {
       <p class="hint">{explanation(game.round.tool())}</p>
     } else if game.can_aim {
       <Advice/>
@@ -86,7 +86,7 @@ fn headline(tried: Try) -> Text {
   "You scored {tried.score}, and {winning_score} wins"
 }
 
-fn complaint(split: Split) -> Text {
+fn verdict(split: Split) -> Text {
   if split.mo == split.bert { return "Every food is halved to the crumb." }
   lucky = if split.mo > split.bert { Worker.mo } else { Worker.bert }
   extra = (Int(split.mo) - split.bert).abs().with_noun("more crumb")

@@ -75,17 +75,17 @@ view AnswerButton() {
 }
 
 fn cut_or_serve() {
-  if game.is_done { game.serve(game.next_dish) } else { game.make_cut() }
+  if game.is_answer_shown { game.serve(game.next_dish) } else { game.make_cut() }
 }
 
 // This stays one element, and is never truly disabled, so that it keeps the keyboard's focus.
 view MainButton() {
   <button
     class="primary"
-    aria-disabled={not game.can_cut and not game.is_done}
+    aria-disabled={not game.can_cut and not game.is_answer_shown}
     on.click={once(:main_button, event, () => cut_or_serve())}
   >
-    if not game.is_done {
+    if not game.is_answer_shown {
       "Cut and weigh"
     } else if game.next_dish == game.order.dish {
       "Another helping"

@@ -37,7 +37,7 @@ var hold: Hold? = none
 var has_just_cut = false
 
 // Once the answer is on show, no more cuts can be made.
-pub live is_done = @play.is_answer_shown()
+pub live is_answer_shown = @play.is_answer_shown()
 
 pub live shown_sweep = as_shown(@serving, @play)
 
@@ -50,7 +50,7 @@ pub live sweep_step = {
 pub live swept_cut = @shown_sweep[@sweep_step]
 
 // What's on the scales, which is nothing before the first cut.
-pub live splits = if @is_done {
+pub live splits = if @is_answer_shown {
   weigh(@round.lunch.portions, @swept_cut)
 } else {
   @picked_try?.splits else []

@@ -13,7 +13,8 @@ pub const leeway = 4
 // one of these parts them. They're in degrees, and too slight to see.
 const tilts = [0.0, 0.02, -0.02, 0.05, -0.05, 0.1, -0.1]
 
-pub fn halves(bread: Portion, cut: Cut) -> Bool {
+// Whether each worker gets half of the bread, give or take the leeway.
+pub fn nearly_halves(bread: Portion, cut: Cut) -> Bool {
   claim result == gives_each_446(bread, cut)
 
   split = bread.split(cut)
@@ -61,7 +62,7 @@ fn knife_at(bread: Portion, degrees: Int) -> Cut {
   spots = bread.crumbs.map(crumb => Vector.of(crumb))
   for tilt in tilts {
     line = halving_line(spots, F64(degrees) + tilt)
-    if halves(bread, line) { return line }
+    if nearly_halves(bread, line) { return line }
   }
 
   // No lunch is known to come to this, and a round would refuse the cut.

@@ -27,7 +27,10 @@ test "the guided knife halves the bread at every angle, and wins at one" {
 test "a knife that lies along a row of crumbs is tilted to part them" {
   (seed, degrees) = each((24, 180), (947, 0), (2749, 90), (3386, 60))
   bread = bread_of(:toast, seed)
-  expect not halves(bread, halving_line(bread.crumbs.map(crumb => Vector.of(crumb)), F64(degrees)))
+  expect not nearly_halves(
+    bread,
+    halving_line(bread.crumbs.map(crumb => Vector.of(crumb)), F64(degrees)),
+  )
   cut = fitted(bread, knife_turned_to(degrees))
   expect aim.setting(cut) == degrees and 446 <= counted_for_mo(bread, cut) <= 454
 }
@@ -54,11 +57,11 @@ test "the smallest ring is shown where even that holds too much" {
     == ring_at(center, 500)
 }
 
-fn is_halved_if_mo_gets(share: Size) -> Bool {
-  halves(heaped(:bread, share, 900 - share, at: (0, 200)), upright(100))
+fn is_nearly_halved_if_mo_gets(share: Size) -> Bool {
+  nearly_halves(heaped(:bread, share, 900 - share, at: (0, 200)), upright(100))
 }
 
-test is_halved_if_mo_gets {
+test is_nearly_halved_if_mo_gets {
   445 => false
   446 => true
   454 => true

@@ -23,7 +23,7 @@ pub type Serving {
   pub readonly way_to_win: List<Nudge>,
 }
   claim @sweep.last() == @lunch.answer
-  claim every cut in @sweep { halves_bread(@lunch.portions, cut) }
+  claim every cut in @sweep { exactly_halves_bread(@lunch.portions, cut) }
   claim score(@lunch.portions, @lunch.answer) >= 98
   // The sweep has something to find, and nobody wins without moving the tool.
   claim @sweep.first() is some(start) and not leaves_nobody_short(@lunch.portions, start)
@@ -42,9 +42,11 @@ pub fn serve(dish: Dish, seed: Int) -> Serving {
     if score(portions, dish.tool().resting_cut()) > most_opening_score { continue }
 
     // Rounding to the road's units leaves some of the search's cuts a crumb out.
-    sweep = last_approach(portions, search(portions)).filter(cut => halves_bread(portions, cut))
+    sweep =
+      last_approach(portions, search(portions)).filter(cut => exactly_halves_bread(portions, cut))
     answer = sweep.last() else continue
     if not is_worth_watching(portions, sweep) { continue }
+    if score(portions, answer) < least_answer_score { continue }
     lunch = Lunch.checked(dish, portions, answer) else continue
     way_to_win = reach.way_to_win(lunch) else continue
     return Serving { lunch, sweep, way_to_win }
@@ -69,7 +71,7 @@ fn last_approach(portions: [Portion], cuts: [Cut]) -> List<Cut> {
   cuts[passed_up + 1..]
 }
 
-fn halves_bread(portions: [Portion], cut: Cut) -> Bool {
+fn exactly_halves_bread(portions: [Portion], cut: Cut) -> Bool {
   claim result
     == (portions.size > 0
       and portions[0].food == :bread
@@ -81,7 +83,5 @@ fn halves_bread(portions: [Portion], cut: Cut) -> Bool {
 }
 
 fn is_worth_watching(portions: [Portion], sweep: [Cut]) -> Bool {
-  sweep.size >= shortest_sweep
-    and score(portions, sweep[0]) < winning_score
-    and score(portions, sweep[sweep.size - 1]) >= least_answer_score
+  sweep.size >= shortest_sweep and score(portions, sweep[0]) < winning_score
 }

@@ -40,6 +40,6 @@ pub view Panel() {
     </header>
     <Commentary/>
     <div class="scales"><Balances/></div>
-    if game.is_done { <Chart/> } else { <Tips/> }
+    if game.is_answer_shown { <Chart/> } else { <Tips/> }
   </section>
 }

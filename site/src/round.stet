@@ -1,6 +1,6 @@
 // The player's tries at one lunch.
 import ./cut { Cut, Tool }
-import ./guide { gives_each_446, halves }
+import ./guide { gives_each_446, nearly_halves }
 import ./lunch { Lunch }
 import ./scales { Score, Split, least_fair, leaves_nobody_short, weigh, winning_score }
 
@@ -101,7 +101,7 @@ pub fn Round.find_try(self, cut: Cut) -> Size? {
 
 // The guide can't halve the bread from every center, so its cuts are checked.
 pub fn Round.guide_refuses(self, cut: Cut) -> Bool {
-  @guide == :switched_on and not halves(@lunch.bread(), cut)
+  @guide == :switched_on and not nearly_halves(@lunch.bread(), cut)
 }
 
 // The same cut twice would only waste a try.
