@@ -1,5 +1,7 @@
 // What the roller does to a lunch. Each food's crumbs lie on a roughened grid, so a patch's area is
 // an honest guide to its weight. The foods' grids are staggered, so none hides another.
+//
+// A link holds only a seed, so any change to the sums here alters every linked lunch.
 import math { pi, tau }
 import random { Rng }
 import ./cut { Point }
@@ -35,7 +37,7 @@ pub fn flatten(dish: Dish, edit rng: Rng) -> List<Portion> {
   portions
 }
 
-pub fn between(edit rng: Rng, low: F64, high: F64) -> F64 { low + (high - low) * rng.float() }
+fn between(edit rng: Rng, low: F64, high: F64) -> F64 { low + (high - low) * rng.float() }
 
 // The first patch overlaps one of the food before it, and the rest keep apart from each other.
 fn drop_patches(food: Food, count: Size, underneath: Patch?, edit rng: Rng) -> List<Patch> {

@@ -1,6 +1,7 @@
 // The canvas, and the pointer on it.
 import browser
 import ./aim
+import ./cut { Cut }
 import ./game
 import ./paint/scene { Canvases, Easel, Scene }
 import ./vector { Vector, road }
@@ -14,6 +15,10 @@ const roomy_width = 660.0
 
 live picked_cut = game.picked_try?.cut
 
+// The cut that's being weighed shows as a gap between the shares, and a mark would fill it. So then
+// there's a mark only if the player has picked an earlier try.
+live picked_earlier_cut: Cut? = if @picked_cut == game.cut { none } else { @picked_cut }
+
 // Some of the cuts that the sweep has passed through.
 live wake =
   List.filled_by(game.sweep_step.ceil_div(wake_spacing), i => game.shown_sweep[i * wake_spacing])
@@ -21,7 +26,7 @@ live wake =
 live scene: Scene = match game.phase {
   :rolling => :rolling(game.progress)
   :aiming => :aiming(game.cut, @picked_cut, game.is_guided)
-  :weighing => :parting(game.cut, game.progress, @picked_cut)
+  :weighing => :parting(game.cut, game.progress, @picked_earlier_cut)
   :sweeping | :finished => :sweeping(game.swept_cut, @wake, @picked_cut)
 }
 

@@ -1,9 +1,8 @@
 // The road, with a curb along each side.
 import browser
 import random { Rng }
-import ../spill { between }
 import ../vector { Vector, road }
-import ./pen { Pen, box, disc }
+import ./pen { Pen, box, disc, vary }
 
 const grit_count = 9000
 const curb_depth = 18.0
@@ -42,7 +41,7 @@ fn paint_grit(pen: Pen, edit rng: Rng) {
   for color in ["rgb(255 255 255 / 0.07)", "rgb(0 0 0 / 0.22)"] {
     pen.fill_style = color
     for _ in 0..grit_count {
-      size = between(edit rng, 0.8, 2.6)
+      size = vary(edit rng, 0.8, 2.6)
       pen.fill_rect(road.x * rng.float(), road.y * rng.float(), size, size)
     }
   }

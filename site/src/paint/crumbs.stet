@@ -3,9 +3,8 @@ import browser
 import math { tau }
 import random { Rng }
 import ../scales { Food, Portion }
-import ../spill { between }
 import ../vector { Vector }
-import ./pen { Pen, disc, fit, new_layer, stamp }
+import ./pen { Pen, disc, fit, new_layer, stamp, vary }
 
 type Colors { rind: Str, smear: Str, dark: Str, light: Str }
 
@@ -64,7 +63,7 @@ fn paint_streaks(pen: Pen, portion: Portion, edit rng: Rng) {
   pen.global_alpha = 0.07
   for crumb in portion.crumbs {
     spot = Vector.of(crumb)
-    pen.fill_rect(spot.x, spot.y - 1.5, between(edit rng, 10.0, 75.0), 3.0)
+    pen.fill_rect(spot.x, spot.y - 1.5, vary(edit rng, 10.0, 75.0), 3.0)
   }
 
   pen.global_alpha = 1
@@ -74,7 +73,7 @@ fn paint_smear(pen: Pen, portion: Portion, color: Str, radius: F64, edit rng: Rn
   pen.fill_style = color
   for crumb in portion.crumbs {
     spot = Vector.of(crumb)
-    (length, tilt) = (radius + between(edit rng, 1.0, 4.0), between(edit rng, -0.5, 0.5))
+    (length, tilt) = (radius + vary(edit rng, 1.0, 4.0), vary(edit rng, -0.5, 0.5))
     pen.begin_path()
     pen.ellipse(spot.x, spot.y, length, radius, tilt, 0, tau)
     pen.fill()
@@ -86,7 +85,7 @@ fn paint_crumb(pen: Pen, center: Vector, edit rng: Rng) {
   pen.begin_path()
   for i in 0..crumb_corners {
     outward = Vector.toward(turn + tau * F64(i) / F64(crumb_corners))
-    corner = center + outward * between(edit rng, 3.3, 4.6)
+    corner = center + outward * vary(edit rng, 3.3, 4.6)
     pen.line_to(corner.x, corner.y)
   }
 

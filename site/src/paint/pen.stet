@@ -1,6 +1,7 @@
 // Small helpers for the canvas. Every picture is drawn in the road's millimeters.
 import browser
 import math { tau }
+import random { Rng }
 import ../vector { Vector, road }
 
 pub type Pen = CanvasRenderingContext2D
@@ -33,3 +34,6 @@ pub fn box(pen: Pen, color: Str, x: F64, y: F64, width: F64, height: F64, corner
   pen.round_rect(x, y, width, height, corner)
   pen.fill()
 }
+
+// A random size or angle. The painters have their own, so that a change here can't alter a lunch.
+pub fn vary(edit rng: Rng, low: F64, high: F64) -> F64 { low + (high - low) * rng.float() }

@@ -12,11 +12,12 @@ import ./roller
 
 const widest_gap = 11.0
 
+// `mark` is the try that gets a dashed line.
 pub type Scene =
   | rolling(progress: F64)
-  | aiming(cut: Cut, picked_cut: Cut?, is_guided: Bool)
-  | parting(cut: Cut, progress: F64, picked_cut: Cut?)
-  | sweeping(cut: Cut, wake: List<Cut>, picked_cut: Cut?)
+  | aiming(cut: Cut, mark: Cut?, is_guided: Bool)
+  | parting(cut: Cut, progress: F64, mark: Cut?)
+  | sweeping(cut: Cut, wake: List<Cut>, mark: Cut?)
 
 // The canvas that's on the page, and the hidden ones that its frames are made from.
 pub type Canvases { shown: HTMLCanvasElement, ground: HTMLCanvasElement, food: HTMLCanvasElement }
@@ -43,25 +44,25 @@ pub fn Easel.paint(self, scene: Scene) {
   stamp(@pen, @ground)
   match scene {
     :rolling(progress) => @paint_rolling(progress)
-    :aiming(cut, picked_cut, is_guided) => {
-      @paint_divided(cut, blade.steel, picked_cut)
+    :aiming(cut, mark, is_guided) => {
+      @paint_divided(cut, blade.steel, mark)
       blade.paint_handles(@pen, cut, @zoom, is_guided)
     }
-    :parting(cut, progress, picked_cut) => {
+    :parting(cut, progress, mark) => {
       @paint_parted(cut, widest_gap * (pi * progress.sqrt()).sin())
-      if picked_cut is some(picked) and picked != cut { blade.paint_scar(@pen, picked, @zoom) }
+      if mark is some(marked) { blade.paint_scar(@pen, marked, @zoom) }
     }
-    :sweeping(cut, wake, picked_cut) => {
+    :sweeping(cut, wake, mark) => {
       blade.paint_wake(@pen, wake)
-      @paint_divided(cut, blade.mint, picked_cut)
+      @paint_divided(cut, blade.mint, mark)
     }
   }
 }
 
-fn Easel.paint_divided(self, cut: Cut, color: Str, picked_cut: Cut?) {
+fn Easel.paint_divided(self, cut: Cut, color: Str, mark: Cut?) {
   blade.tint_sides(@pen, cut)
   stamp(@pen, @food)
-  if picked_cut is some(picked) { blade.paint_scar(@pen, picked, @zoom) }
+  if mark is some(marked) { blade.paint_scar(@pen, marked, @zoom) }
   blade.paint_edge(@pen, cut, color, 3.0 * @zoom)
   blade.paint_tags(@pen, cut, @zoom)
 }
