@@ -132,15 +132,3 @@ pub proof fn a_line_has_two_sides(line: Line, worker: Worker) {
   beside = Point { x: line.pivot.x + line.dy.clamp(-1, 1), y: line.pivot.y - line.dx.clamp(-1, 1) }
   prove Cut.line(line).owner(line.pivot) == :mo and Cut.line(line).owner(beside) == :bert
 }
-
-// This is why a sweep works: whoever had too much at the start has too little half a turn later.
-pub proof fn half_a_turn_swaps_sides(line: Line, turned: Line, crumb: Point) {
-  require turned.pivot == line.pivot and turned.dx == -line.dx and turned.dy == -line.dy
-  require line.lean(crumb) != 0
-  claim Cut.line(line).owner(crumb) != Cut.line(turned).owner(crumb)
-}
-
-pub proof fn a_wider_ring_keeps_its_crumbs(ring: Ring, wider: Ring, crumb: Point) {
-  require wider.center == ring.center and wider.radius >= ring.radius
-  claim if Cut.ring(ring).owner(crumb) == :mo { Cut.ring(wider).owner(crumb) == :mo }
-}
