@@ -7,6 +7,7 @@ import ./help { Help }
 import ./keys
 import ./menu { Dish }
 import ./panel { Panel }
+import ./saved_stars
 import ./scrolling { Strut }
 import ./stage { Stage }
 import ./stars { StarRow, WinSign }
@@ -46,7 +47,7 @@ view Menu() {
         on.click={game.serve(dish)}
       >
         <b>"{dish.number()}"</b>
-        <span id="stars-{dish.name}"><StarRow earned={game.record.stars_for(dish)}/></span>
+        <span id="stars-{dish.name}"><StarRow earned={saved_stars.record.stars_for(dish)}/></span>
       </button>
     }
   </nav>

@@ -1,14 +1,22 @@
 // A seesaw for each food, with Mo's crumbs on the left and Bert's on the right.
 import ./game
-import ./scales { Portion, Split, least_fair_percent, winning_score }
+import ./scales { Portion, Split, least_fair_percent, weigh, winning_score }
+import ./sweep
 import ./workers { Workers }
 
 const steepest_tilt = 5.0
 
+// What's on the scales, which is nothing before the first cut.
+live splits = if game.is_answer_shown {
+  weigh(game.round.lunch.portions, sweep.green_cut)
+} else {
+  game.picked_try?.splits else []
+}
+
 live caption: Text = match game.phase {
   :sweeping => "Searching for a fair cut…"
-  :finished => "The green cut scores {scales.score(game.round.lunch.portions, game.swept_cut)}"
-  _ if game.splits.is_empty() => "Nothing weighed yet"
+  :finished => "The green cut scores {scales.score(game.round.lunch.portions, sweep.green_cut)}"
+  _ if @splits.is_empty() => "Nothing weighed yet"
   _ if game.picked + 1 == game.round.tries.size => "Your last cut"
   else => "Looking back at Cut {game.picked + 1}"
 }
@@ -22,14 +30,10 @@ live players_splits: List<Split> = if game.is_answer_shown {
 
 pub view Balances() {
   <h4 class.sweep={game.is_answer_shown}>{@caption}</h4>
-  <Workers/>
+  <Workers splits={@splits}/>
   <ul class="balances" class.sweep={game.is_answer_shown} aria-label="The scales">
     for index, portion in game.round.lunch.portions key portion.food {
-      <Balance
-        portion={portion}
-        split={game.splits.get(index)}
-        earlier={@players_splits.get(index)}
-      />
+      <Balance portion={portion} split={@splits.get(index)} earlier={@players_splits.get(index)}/>
     }
   </ul>
 }

@@ -1,6 +1,7 @@
 // A graph of Mo's share of each food, which grows as the sweep goes on.
 import ./game
 import ./scales { Portion, least_fair_percent }
+import ./sweep
 
 // The graph is 100 high, so that a unit is one percent.
 const width = 280.0
@@ -27,14 +28,14 @@ pub view Chart() {
 view Curve(portion: Portion) {
   live points = points_of(portion)
 
-  <polyline class="curve-{portion.food.name}" points={@points[..game.sweep_step + 1].join(" ")}/>
+  <polyline class="curve-{portion.food.name}" points={@points[..sweep.step + 1].join(" ")}/>
 }
 
 fn points_of(portion: Portion) -> List<Text> {
-  sweep = game.shown_sweep
-  List.filled_by(sweep.size, step => {
-    x = width * F64(step) / F64(sweep.size - 1)
-    y = 100.0 * (1.0 - portion.split(sweep[step]).fraction())
+  cuts = game.shown_sweep
+  List.filled_by(cuts.size, step => {
+    x = width * F64(step) / F64(cuts.size - 1)
+    y = 100.0 * (1.0 - portion.split(cuts[step]).fraction())
     "{x.to_fixed(1)},{y.to_fixed(1)}"
   })
 }

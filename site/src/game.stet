@@ -1,26 +1,20 @@
 // The lunch that's on the road, and what's happening to it.
-import router
-import storage
 import ./aim { Grip, Nudge }
 import ./cut { Cut }
 import ./guide
 import ./kitchen
+import ./link
 import ./menu { Dish }
 import ./order { Order, seed_count }
 import ./play { Play }
-import ./record { Record }
-import ./scales { weigh }
+import ./saved_stars
 import ./vector { Vector }
 import ./way_round { as_shown }
 
 // The pointer that pressed last has the tool.
 type Hold { pointer: Int, grip: Grip }
 
-live saved = storage.slot("record", Record())
-pub live record = @saved.value
-
-pub var order = linked_order() else fresh_order(@record.first_unwon() else :toast)
-pub var is_link_damaged = has_link() and linked_order() is none
+pub var order = link.linked_order() else fresh_order(saved_stars.record.first_unwon() else :toast)
 pub var serving = kitchen.serve(@order.dish, @order.seed)
 var play = Play(@serving.lunch, has_roller: likes_motion())
 pub live round = @play.round
@@ -40,21 +34,6 @@ var has_just_cut = false
 pub live is_answer_shown = @play.is_answer_shown()
 
 pub live shown_sweep = as_shown(@serving, @play)
-
-// The sweep starts and ends slowly.
-pub live sweep_step = {
-  part = if @phase == :sweeping { @progress * @progress * (3.0 - 2.0 * @progress) } else { 1.0 }
-  (part * F64(@shown_sweep.size - 1)).round().to_int_clamped()
-}
-
-pub live swept_cut = @shown_sweep[@sweep_step]
-
-// What's on the scales, which is nothing before the first cut.
-pub live splits = if @is_answer_shown {
-  weigh(@round.lunch.portions, @swept_cut)
-} else {
-  @picked_try?.splits else []
-}
 
 // A win moves on to the next dish, if there is one.
 pub live next_dish = if @round.is_won() { @order.dish.next() else @order.dish } else { @order.dish }
@@ -96,18 +75,8 @@ fn begin_phase() {
 
 fn fresh_order(dish: Dish) -> Order { Order { dish, seed: Random.below(seed_count) } }
 
-fn has_link() -> Bool {
-  router.query("lunch") is not none or router.query("seed") is not none
-}
-
-fn linked_order() -> Order? {
-  Order.read(try router.query("lunch"), try router.query("seed"))
-}
-
 pub fn serve(dish: Dish) {
-  // Once the player moves on from a link, a reload shouldn't bring it back.
-  if has_link() { router.replace("/") }
-  @is_link_damaged = false
+  link.forget()
   @order = fresh_order(dish)
   @serving = kitchen.serve(@order.dish, @order.seed)
   @play = Play(@serving.lunch, has_roller: likes_motion())
@@ -175,8 +144,7 @@ pub fn make_cut() {
   @has_just_cut = @play.make_cut(@cut)
   if not @has_just_cut { return }
   begin_phase()
-  played = @round
-  if played.is_won() { @saved.change(it => it.award(played)) }
+  if @round.is_won() { saved_stars.award(@round) }
 }
 
 pub fn toggle_sweep() {

@@ -1,27 +1,27 @@
 // The panel beside the road.
-import browser
 import icons { Icon }
 import widgets/toasts
 import ./balances { Balances }
 import ./chart { Chart }
 import ./commentary { Commentary, Tips }
 import ./game
+import ./link
 import ./menu
 
 action copy_link() {
   skip if running
 
-  link = "{window.location.origin}/{game.order.query()}"
-  if await Clipboard.write(link) {
+  address = link.address_of(game.order)
+  if await Clipboard.write(address) {
     toasts.show("Copied. The link serves this very lunch.", kind: :success)
   } else {
-    toasts.show("This browser wouldn't copy it. The link is {link}", kind: :error, duration: 0s)
+    toasts.show("This browser wouldn't copy it. The link is {address}", kind: :error, duration: 0s)
   }
 }
 
 pub view Panel() {
   <section class="panel">
-    if game.is_link_damaged {
+    if link.is_damaged {
       <p class="apology" role="alert">"That link doesn't name a lunch, so here's another."</p>
     }
     <header>

@@ -4,10 +4,10 @@ import ./aim
 import ./cut { Cut }
 import ./game
 import ./paint/scene { Canvases, Easel, Scene }
+import ./sweep
 import ./vector { Vector, road }
 
 const most_pixels = 2640
-const wake_spacing = 14
 const handle_reach = 30.0
 
 // On a canvas that's narrower than this, the handles stop shrinking with the road.
@@ -19,15 +19,11 @@ live picked_cut = game.picked_try?.cut
 // there's a mark only if the player has picked an earlier try.
 live picked_earlier_cut: Cut? = if @picked_cut == game.cut { none } else { @picked_cut }
 
-// Some of the cuts that the sweep has passed through.
-live wake =
-  List.filled_by(game.sweep_step.ceil_div(wake_spacing), i => game.shown_sweep[i * wake_spacing])
-
 live scene: Scene = match game.phase {
   :rolling => :rolling(game.progress)
   :aiming => :aiming(game.cut, @picked_cut, game.is_guided)
   :weighing => :parting(game.cut, game.progress, @picked_earlier_cut)
-  :sweeping | :finished => :sweeping(game.swept_cut, @wake, @picked_cut)
+  :sweeping | :finished => :sweeping(sweep.green_cut, sweep.wake, @picked_cut)
 }
 
 fn zoom_at(width: F64) -> F64 { max(1.0, roomy_width / max(width, 100.0)) }

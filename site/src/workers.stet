@@ -1,7 +1,7 @@
 // Mo and Bert, who watch the scales.
 import ./cut { Worker }
-import ./game
 import ./mood { Mood, mood_of, remark }
+import ./scales { Split }
 
 table mouth(mood: Mood) -> Literal {
   :hungry      => "M35 55h10"
@@ -17,10 +17,10 @@ table eyes(mood: Mood) -> Literal {
   :short_of(_) => "M28 35l8 3M52 35l-8 3M32 41v2M48 41v2"
 }
 
-pub view Workers() {
+pub view Workers(splits: [Split]) {
   <div class="workers">
     for worker in Worker.all {
-      mood = mood_of(worker, game.splits)
+      mood = mood_of(worker, splits)
       <figure class="worker-{worker.name}">
         <q>{remark(worker, mood)}</q>
         <Portrait worker={worker} mood={mood}/>

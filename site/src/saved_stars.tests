@@ -2,6 +2,7 @@
 import test_tabs { BrowserTab, css, open_tab }
 import ./support/driving { aim_at_answer, cut_and_wait, open_sample }
 import ./support/reading { canvas, dish_title, stars_kept, stars_won, tries_used }
+import ./menu { Dish }
 
 with test_tabs
 
