@@ -95,6 +95,8 @@ view MainButton() {
   </button>
 }
 
+fn adjust(setting: Int) { game.move_tool(aim.with_setting(game.cut, setting)) }
+
 // While it has the focus, the arrows work the slider and don't move the cut.
 fn keep_arrows(event: KeyEvent) {
   if event.key.starts_with("Arrow") { event.stop_propagation() }
@@ -115,7 +117,7 @@ view Slider() {
           disabled={not game.can_aim}
           value={@setting}
           on.keydown={keep_arrows(event)}
-          on.input={game.adjust(value)}
+          on.input={adjust(value)}
         />
         <span>"{@setting}°"</span>
       }
@@ -132,7 +134,7 @@ view Slider() {
           disabled={not game.can_aim or game.is_guided}
           value={@setting}
           on.keydown={keep_arrows(event)}
-          on.input={game.adjust(value)}
+          on.input={adjust(value)}
         />
         <span>"{@setting} mm"</span>
       }

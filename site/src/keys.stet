@@ -22,7 +22,7 @@ pub fn press(event: KeyEvent) {
   if not game.can_aim { return }
   move = @listener.press(event, commands) else return
   match move {
-    :nudge(way) => game.nudge(way)
+    :nudge(way) => game.move_tool(aim.nudged(game.cut, way))
     :switch_guide => if not event.repeat { game.switch_guide(not game.is_guided) }
     :weigh => if not event.repeat { game.make_cut() }
   }

@@ -1,7 +1,9 @@
 // The canvas, and the pointer on it.
 import browser
 import ./aim
+import ./animation
 import ./cut { Cut }
+import ./drag
 import ./game
 import ./paint/scene { Canvases, Easel, Scene }
 import ./sweep
@@ -20,9 +22,9 @@ live picked_cut = game.picked_try?.cut
 live picked_earlier_cut: Cut? = if @picked_cut == game.cut { none } else { @picked_cut }
 
 live scene: Scene = match game.phase {
-  :rolling => :rolling(game.progress)
+  :rolling => :rolling(animation.progress)
   :aiming => :aiming(game.cut, @picked_cut, game.is_guided)
-  :weighing => :parting(game.cut, game.progress, @picked_earlier_cut)
+  :weighing => :parting(game.cut, animation.progress, @picked_earlier_cut)
   :sweeping | :finished => :sweeping(sweep.green_cut, sweep.wake, @picked_cut)
 }
 
@@ -67,6 +69,17 @@ fn grip_at(event: PointerEvent) -> aim.Grip {
   }
 }
 
+fn take_hold(event: PointerEvent) {
+  if event.button != 0 or not game.can_aim { return }
+  game.reach_for_tool()
+  drag.start(event.id, grip_at(event))
+}
+
+fn follow(event: PointerEvent) {
+  grip = drag.grip_of(event.id) else return
+  game.move_tool(aim.dragged(game.cut, grip, spot_of(event)))
+}
+
 pub view Stage() {
   var is_over_handle = false
 
@@ -76,12 +89,12 @@ pub view Stage() {
     class.aiming={game.can_aim}
     class.over-handle={@is_over_handle}
     on.mount={await animate(element)}
-    on.pointerdown={if event.button == 0 { game.take_hold(event.id, grip_at(event)) }}
+    on.pointerdown={take_hold(event)}
     on.pointermove={
-      game.drag(event.id, spot_of(event))
+      follow(event)
       @is_over_handle = grip_at(event) is not :slide(_)
     }
-    on.pointerup={game.let_go(event.id)}
-    on.pointercancel={game.let_go(event.id)}
+    on.pointerup={drag.let_go(event.id)}
+    on.pointercancel={drag.let_go(event.id)}
   ></canvas>
 }

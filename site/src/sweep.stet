@@ -1,11 +1,12 @@
 // How far the green cut has got along the sweep.
+import ./animation
 import ./game
 
 const wake_spacing = 14
 
 // The sweep starts and ends slowly.
 pub live step = {
-  time = if game.phase == :sweeping { game.progress } else { 1.0 }
+  time = if game.phase == :sweeping { animation.progress } else { 1.0 }
   part = time * time * (3.0 - 2.0 * time)
   (part * F64(game.shown_sweep.size - 1)).round().to_int_clamped()
 }
