@@ -19,7 +19,7 @@ pub view Chart() {
       for (label, y) in [("all", 9), ("half", 54), ("none", 100)] key label {
         <text x={width + 8.0} y={y}>{label}</text>
       }
-      for portion in game.serving.lunch.portions key portion.food { <Curve portion={portion}/> }
+      for portion in game.round.lunch.portions key portion.food { <Curve portion={portion}/> }
     </svg>
     <figcaption>"Mo's share of each food as the cut moves"</figcaption>
   </figure>

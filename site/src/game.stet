@@ -3,7 +3,7 @@ import ./animation
 import ./cut { Cut }
 import ./drag
 import ./guide
-import ./kitchen
+import ./kitchen { Serving }
 import ./link
 import ./menu { Dish }
 import ./order { Order, seed_count }
@@ -11,18 +11,22 @@ import ./play { Play }
 import ./saved_stars
 import ./way_round { as_shown }
 
-pub var order = link.linked_order() else fresh_order(saved_stars.record.first_unwon() else :toast)
-pub var serving = kitchen.serve(@order.dish, @order.seed)
-var play = Play(@serving.lunch, has_roller: likes_motion())
-pub live round = @play.round
-pub live phase = @play.phase
-pub live picked = @play.picked
-pub live picked_try = @play.picked_try()
-pub var cut = @round.tool().resting_cut()
+// All that's replaced when another lunch is served. `cut` is where the tool lies.
+type Sitting { order: Order, serving: Serving, play: Play, cut: Cut }
+
+var sitting = set_up(first_order())
 
 // This is true from a cut until the player next reaches for the tool.
 var has_just_cut = false
 
+pub live order = @sitting.order
+pub live cut = @sitting.cut
+live serving = @sitting.serving
+live play = @sitting.play
+pub live round = @play.round
+pub live phase = @play.phase
+pub live picked = @play.picked
+pub live picked_try = @play.picked_try()
 pub live can_aim = @play.can_aim()
 pub live can_cut = @play.allows(@cut)
 pub live is_guided = @round.guide == :switched_on
@@ -35,15 +39,26 @@ pub live repeated = if @has_just_cut { none } else { @round.find_try(@cut) }
 // A win moves on to the next dish, if there is one.
 pub live next_dish = if @round.is_won() { @order.dish.next() else @order.dish } else { @order.dish }
 
-fn likes_motion() -> Bool { not Window.matches_media("(prefers-reduced-motion: reduce)") }
+fn set_up(order: Order) -> Sitting {
+  served = kitchen.serve(order.dish, order.seed)
+  likes_motion = not Window.matches_media("(prefers-reduced-motion: reduce)")
+  Sitting {
+    order,
+    serving: served,
+    play: Play(served.lunch, has_roller: likes_motion),
+    cut: order.dish.tool().resting_cut(),
+  }
+}
+
+fn first_order() -> Order {
+  link.linked_order() else fresh_order(saved_stars.record.first_unwon() else :toast)
+}
+
 fn fresh_order(dish: Dish) -> Order { Order { dish, seed: Random.below(seed_count) } }
 
 pub fn serve(dish: Dish) {
   link.forget()
-  @order = fresh_order(dish)
-  @serving = kitchen.serve(@order.dish, @order.seed)
-  @play = Play(@serving.lunch, has_roller: likes_motion())
-  @cut = dish.tool().resting_cut()
+  @sitting = set_up(fresh_order(dish))
   begin_phase()
 }
 
@@ -57,35 +72,35 @@ pub fn reach_for_tool() {
 pub fn move_tool(wanted: Cut) {
   if not @can_aim { return }
   reach_for_tool()
-  @cut = if @is_guided { guide.fitted(@round.lunch.bread(), wanted) } else { wanted }
+  @sitting.cut = if @is_guided { guide.fitted(@round.lunch.bread(), wanted) } else { wanted }
 }
 
 pub fn switch_guide(is_on: Bool) {
-  @play.switch_guide(is_on)
+  @sitting.play.switch_guide(is_on)
   drag.end()
   move_tool(@cut)
 }
 
 pub fn look_back(index: Size) {
-  @play.look_back(index)
+  @sitting.play.look_back(index)
   drag.end()
   move_tool(@round.tries[index].cut)
 }
 
 pub fn make_cut() {
-  @has_just_cut = @play.make_cut(@cut)
+  @has_just_cut = @sitting.play.make_cut(@cut)
   if not @has_just_cut { return }
   begin_phase()
   if @round.is_won() { saved_stars.award(@round) }
 }
 
 pub fn toggle_sweep() {
-  @play.toggle_sweep()
+  @sitting.play.toggle_sweep()
   begin_phase()
 }
 
 fn end_animation() {
-  @play.end_animation()
+  @sitting.play.end_animation()
   begin_phase()
 }
 
