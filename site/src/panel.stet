@@ -20,7 +20,9 @@ action copy_link() {
 }
 
 pub view Panel() {
-  <section class="panel">
+  live has_weighed = game.is_answer_shown or not game.round.tries.is_empty()
+
+  <section class="panel" class.has-weighed={@has_weighed}>
     if link.is_damaged {
       <p class="apology" role="alert">"That link doesn't name a lunch, so here's another."</p>
     }
