@@ -16,7 +16,7 @@ pub fn let_go(pointer: Int) {
   if @hold?.pointer == pointer { end() }
 }
 
-// A grip suits only the moment in the round when it was taken. So whatever happens to the round
-// ends the drag, or the pointer's next move could undo a look back, or move a tool that has cut.
-// Moving the tool by the keys or the slider doesn't.
+// A drag lasts only while the player goes on aiming in the same way. So a new phase or lunch, the
+// guide's switch and a look back all end it, or the pointer's next move would pull the tool from
+// where they left it. A move by the keys or the slider doesn't.
 pub fn end() { @hold = none }

@@ -1,8 +1,8 @@
 // The stars that the browser keeps. round.tests has how many a win earns.
 import test_tabs { BrowserTab, css, open_tab }
+import ./menu { Dish }
 import ./support/driving { aim_at_answer, cut_and_wait, open_sample }
 import ./support/reading { canvas, dish_title, stars_kept, stars_won, tries_used }
-import ./menu { Dish }
 
 with test_tabs
 

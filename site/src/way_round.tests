@@ -90,7 +90,8 @@ test "only the picked try counts, and a replay or a skip ends the same way" with
   tab.click("Show answer")
   wait(5500ms)
   expect_sandwich_ended(tab, 123.0, 301)
-  expect shown_scores(tab) == ["17", "–", "–"] and old_figures(tab)[2..] == ["was 52", "was 548"]
+  expect shown_scores(tab) == ["17", "–", "–"]
+  expect old_figures(tab)[2..] == ["was 52", "was 548"]
 
   tab.click("Watch again")
   expect cheese_percents(tab) == [0.0]
